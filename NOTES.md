@@ -1,0 +1,25 @@
+# Notes
+
+## Open questions about the spec
+- **Does "stored in traversal order" mean one array for each tree?** Here it means a list that is
+  linked in pre-order. With an array, closing the gap after a loan would move the unrelated loans
+  of that page, and the spec wants work in proportion to the derived mappings alone.
+- **Does "aligned" mean more than whole pages?** Here a range is a power of two of pages, and starts
+  at a multiple of its size, as an L4 flexpage does. Each page of it has a mapping of its own.
+- **Should a borrower be able to prolong a revocation?** The spec expects loans to be made while one
+  is underway, so they are allowed, and withdrawn with the rest. Each adds a little work, so a
+  borrower that lends faster than the caller takes steps can keep a revocation from finishing.
+- **Is a write reported forever?** The spec has no way to forget one, but a pager has to after it
+  saves a page. So a lender may clear its own record, which changes nobody else's.
+
+## Rules that must always hold
+1. When my revocation finishes, nobody has those pages through me, even by a loan that was made
+   while it was underway.
+2. A revocation takes nothing else: I keep my own pages, and so does anyone who got the same page
+   some other way.
+3. If any borrower wrote to my page, I am told, however far the page had travelled and even after
+   that borrower has gone. If none did, I am not.
+4. No step of a revocation does more work than I allowed, and all of them together do work in
+   proportion to the mappings that were derived.
+5. A page has one owner. Anyone else who has it got it from a lender who still has it.
+6. A call that is refused changes nothing.
