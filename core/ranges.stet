@@ -1,0 +1,55 @@
+// Page numbers, and the aligned ranges of them that the database works on.
+
+// With pages of 4 KiB, this many fill a 64-bit address space.
+pub const page_count = 1 << 52
+
+// The number of a page in an address space, or of a frame of physical memory.
+pub type Page = Int where 0 <= it < page_count
+
+// A power of two of pages, which starts at a multiple of its size.
+pub type Range { pub readonly first: Page, pub readonly size: Int }
+  where 1 <= size <= page_count - first
+
+Range is Equal
+
+pub data InvalidRange { first: Int, size: Int }
+
+InvalidRange is Shown {
+  fn text(self) -> Text { "{@size} pages from page {@first} aren't an aligned range" }
+}
+
+pub fn Range.new(first: Int, size: Int) -> Range fails InvalidRange {
+  claim succeeds == is_aligned(first, size)
+  claim if succeeds { result.first == first and result.size == size }
+
+  if size < 1 or first < 0 or first > page_count - size { fail InvalidRange { first, size } }
+  if not size.is_power_of_two() or (first & (size - 1)) != 0 { fail InvalidRange { first, size } }
+  Range { first, size }
+}
+
+// Returns the range that has just this page.
+pub fn Range.page(page: Page) -> Range { Range { first: page, size: 1 } }
+
+// Returns the range that covers a whole address space.
+pub fn Range.all() -> Range { Range { first: 0, size: page_count } }
+
+// Returns the number of the first page after the range.
+pub fn Range.end(self) -> Int { @first + @size }
+
+pub fn Range.has(self, page: Int) -> Bool { @first <= page < @end() }
+
+pub fn Range.overlaps(self, other: Range) -> Bool {
+  claim result == any page: Int { @has(page) and other.has(page) }
+
+  spec later = max(@first, other.first)
+  prove if @first < other.end() and other.first < @end() { @has(later) and other.has(later) }
+  @first < other.end() and other.first < @end()
+}
+
+spec fn is_aligned(first: Int, size: Int) -> Bool {
+  0 <= first
+    and 1 <= size
+    and first + size <= page_count
+    and (any order in 0..53 { size == 1 << order })
+    and first % size == 0
+}
