@@ -1,10 +1,101 @@
 // A mapping database. It records who passed each page to whom, so that an owner can withdraw the
 // page from every address space that it has reached.
+//
+// Pages and frames go by their numbers, so their size is up to the caller. A call that fails
+// changes nothing.
 
 pub module
 
+import idmap { Id, IdMap }
+import ./core/mappings { Mappings, Region, run_count }
+import ./core/page_tables { Root }
 import ./core/ranges
+import ./core/trees
 
 pub type Page = ranges.Page
+pub type Frame = ranges.Page
 pub type Range = ranges.Range
 pub type InvalidRange = ranges.InvalidRange
+
+// Names a simulated address space. Use it only with the database that it came from.
+pub type Space { id: Id<SpaceState> }
+
+Space is Equal
+
+type SpaceState { root: Root }
+
+pub type MappingLimit = Int where 0 <= it <= trees.max_mappings
+
+pub type MapDb { mappings: Mappings, spaces: IdMap<SpaceState>, max_mappings: MappingLimit }
+
+// Where a refusal names a page or a frame, it's the lowest one that's at fault.
+pub type Refusal = no_such_space | misaligned(Page) | occupied(Page) | frame_has_owner(Frame) | full
+
+Refusal is Shown {
+  fn text(self) -> Text {
+    match self {
+      :no_such_space => "there's no such address space"
+      :misaligned(page) => "{page} isn't a multiple of the range's size"
+      :occupied(page) => "page {page} is already mapped"
+      :frame_has_owner(frame) => "frame {frame} already has an owner"
+      :full => "that would exceed max_mappings, or the 2^26 page tables that there can be"
+    }
+  }
+}
+
+// Makes a database with no address spaces. It allocates memory as it grows, and refuses a call that
+// would take it past `max_mappings`. The default is as many as it can number.
+pub fn MapDb.new(max_mappings: MappingLimit = trees.max_mappings) -> MapDb {
+  MapDb { mappings: Mappings.new(), spaces: IdMap.new(), max_mappings }
+}
+
+// Returns how many mappings count toward `max_mappings`, which is one for each page in each space.
+pub fn MapDb.mapping_count(self) -> Int { @mappings.trees.in_use }
+
+// Makes an address space with no pages in it.
+pub fn MapDb.add_space(edit self) -> Space fails Refusal {
+  @check_room(mappings: 0, leaves: 1)
+  Space { id: @spaces.add_by(id => SpaceState { root: @mappings.add_space(id.number()) }) }
+}
+
+// Makes a space the owner of physical memory that had no owner, and maps it in an empty range.
+// `first_frame` has to be a multiple of the range's size.
+pub fn MapDb.supply(edit self, owner: Space, range: Range, first_frame: Frame) fails Refusal {
+  frames = Region { root: @mappings.frames, range: moved(range, first_frame) }
+  to = @destination(owner, range)
+  if @mappings.first_mapped(frames) is some(frame) { fail Refusal.frame_has_owner(frame) }
+  @check_room(mappings: range.size, leaves: 2 * run_count(range))
+  @mappings.supply(to, first_frame)
+}
+
+// Returns the frame that a space reaches through one of its pages, or none if it doesn't have it.
+pub fn MapDb.translate(self, space: Space, page: Page) -> Frame? fails Refusal {
+  @mappings.frame_of(try @mappings.find(@state(space).root, page))
+}
+
+fn MapDb.state(self, space: Space) -> edit SpaceState fails Refusal {
+  @spaces.get(space.id) else fail Refusal.no_such_space
+}
+
+fn MapDb.region(self, space: Space, range: Range) -> Region fails Refusal {
+  Region { root: @state(space).root, range }
+}
+
+// Checks that a range can take in pages. Mapping over one would have to revoke its loans, which
+// can't be done in a short step.
+fn MapDb.destination(self, space: Space, range: Range) -> Region fails Refusal {
+  region = @region(space, range)
+  if @mappings.first_mapped(region) is some(page) { fail Refusal.occupied(page) }
+  region
+}
+
+fn MapDb.check_room(self, mappings: Int, leaves: Int) fails Refusal {
+  if mappings > @max_mappings - @mapping_count() or not @mappings.tables.has_room(leaves) {
+    fail Refusal.full
+  }
+}
+
+// Returns a range of the same size that starts somewhere else.
+fn moved(range: Range, first: Page) -> Range fails Refusal {
+  Range.new(first, range.size) catch _ { fail Refusal.misaligned(first) }
+}
