@@ -23,3 +23,9 @@
    proportion to the mappings that were derived.
 5. A page has one owner. Anyone else who has it got it from a lender who still has it.
 6. A call that is refused changes nothing.
+
+## Other rules
+- While a revocation is underway, its range takes in no pages, so it can't catch loans that had
+  nothing to do with it. A revocation can't be canceled: one that's abandoned keeps its range closed.
+- A mapping that's removed from under a paused revocation counts toward `max_mappings` until that
+  revocation has moved on.

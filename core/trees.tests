@@ -33,3 +33,20 @@ test "removing a leaf leaves its neighbors in order, and frees its node" {
   other = trees.add_root(Slot(4), Slot(8))
   expect other == gone and trees.in_use == 4 and trees.first_child(other) is none
 }
+
+test "a pinned node outlives its mapping, until its last pin is gone" {
+  var trees = Trees.new()
+  owner = trees.add_root(Slot(0), Slot(9))
+  child = trees.derive(owner, Slot(1))
+  for _ in 0..2 { trees.pin(child) }
+  trees.remove(child)
+  other = trees.derive(owner, Slot(2))
+  expect other != child and trees.below(owner) == [other]
+  expect trees.is_removed(child) and trees.parent(child) == owner
+  expect trees.first_child(child) is none
+
+  trees.unpin(child)
+  expect trees.in_use == 3
+  trees.unpin(child)
+  expect trees.in_use == 2
+}
