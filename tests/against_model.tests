@@ -1,0 +1,140 @@
+// Random calls from several spaces, with several revocations underway at once, are made on both the
+// database and the model. Which mappings a step removes is up to the database, so the model checks
+// that choice against the rules and then follows it.
+import mapdb { Holder, Loan, MapDb, Page, Range, Refusal, Revocation, Space }
+import random
+import ./model { Model, Underway }
+
+// Each space uses a window of pages at each of these places.
+const windows: List<Page> = [0, 1 << 12, (1 << 52) - 256]
+
+data Running { revocation: Revocation, key: Int, work: Int = 0 }
+
+type Trial {
+  rng: random.Rng,
+  // A window has 2^window_order pages.
+  window_order: Int,
+  db: MapDb,
+  model: Model = Model {},
+  spaces: List<Space>,
+  running: List<Running> = [],
+}
+
+test "the database agrees with the model on a few, much-shared pages" (seed: u32) {
+  set_time_limit(120s)
+  run_trial(seed, window_order: 2, turns: 400)
+}
+
+test "the database agrees with the model on ranges that span page tables" (seed: u32) {
+  set_time_limit(120s)
+  run_trial(seed, window_order: 7, turns: 60)
+}
+
+fn run_trial(seed: u32, window_order: Int, turns: Int) {
+  var db = MapDb.new()
+  spaces = List.filled_by(3, _ => db.add_space())
+  var trial = Trial { rng: random.new(u64(seed)), window_order, db, spaces }
+  for turn in 0..turns {
+    trial.act(turn)
+    trial.compare()
+  }
+
+  while not trial.running.is_empty() { trial.step(budget: 1000) }
+  trial.compare()
+}
+
+fn Trial.act(edit self, turn: Int) {
+  (space, range) = @pick_range()
+  (other, at) = (@pick_space(), @pick_start(range.size))
+  match if turn < 2 { 0 } else { @rng.below(12) } {
+    0 => expect_same(@model.supply(space, range, at), () => @db.supply(space, range, at))
+    1..=6 =>
+      expect_same(@model.lend(space, range, other, at), () => @db.lend(space, range, other, at))
+    7 => @start(turn, space, if @rng.below(8) == 0 { Range.all() } else { range })
+    else => @step(budget: 1 + @rng.below(1 << @window_order))
+  }
+}
+
+fn expect_same(reasons: [Refusal], request: fn() fails Refusal) {
+  request() catch refusal {
+    expect reasons.has(refusal)
+    return
+  }
+
+  expect reasons.is_empty()
+}
+
+fn Trial.start(edit self, key: Int, space: Space, range: Range) {
+  @running.push(Running { revocation: @db.start_revoke(space, range), key })
+  @model.underway[key] = Underway { space, range }
+}
+
+fn Trial.step(edit self, budget: Int) {
+  if @running.is_empty() { return }
+  for key in @model.underway.keys() {
+    due = @model.doomed(@model.underway[key])
+    @model.underway[key].seen.add_all(due)
+  }
+
+  at = @rng.below(@running.size)
+  Running { revocation, key, work } = @running[at]
+  doomed = @model.doomed(@model.underway[key])
+  progress = @db.step(revocation, budget)
+  removed = @model.holdings.keys().filter(each => @db.translate(each.space, each.page) is none)
+  for holder in removed { expect doomed.has(@model.holdings[holder].id) }
+  expect removed.size <= progress.work <= budget
+  expect progress.is_finished or progress.work == budget
+  expect work + progress.work <= 3 * @model.underway[key].seen.size
+
+  for holder in removed { _ = @model.holdings.swap_remove(holder) }
+  @running[at].work += progress.work
+  if progress.is_finished {
+    expect removed.size == doomed.size
+    _ = @model.underway.swap_remove(key)
+    _ = @running.swap_remove(at)
+  }
+}
+
+fn Trial.compare(edit self) {
+  for space in @spaces {
+    for window in windows {
+      for page in window..window + (1 << @window_order) {
+        expect @db.translate(space, page) == @model.get(space, page)?.frame
+      }
+    }
+  }
+
+  holders = Map.of_pairs(@model.holdings.map((holder, holding) => (holding.id, holder)))
+  for _, holding in @model.holdings { expect holding.lenders.all(id => holders.has(id)) }
+  if @running.is_empty() { expect @db.mapping_count() == holders.size }
+
+  top = @rng.choice(@model.holdings.keys()) else return
+  top_id = @model.holdings[top].id
+  expected = @model.holdings.filter_map((borrower, holding) => {
+    if not holding.lenders.has(top_id) { return none }
+    Loan { lender: holders[try holding.lenders.last()], borrower }
+  })
+
+  loans = @db.loans(top.space, top.page)
+  expect loans.size == expected.size and Set.of(loans) == Set.of(expected)
+}
+
+// Most ranges are around a page that's held, or nearly every request would be refused.
+fn Trial.pick_range(edit self) -> (Space, Range) {
+  size = 1 << @rng.below(@window_order + 1)
+  if @rng.below(5) > 0 and @rng.choice(@model.holdings.keys()) is some(holder) {
+    return (holder.space, Range(holder.page / size * size, size))
+  }
+
+  (@pick_space(), Range(@pick_page() / size * size, size))
+}
+
+fn Trial.pick_start(edit self, size: Int) -> Page {
+  if @rng.below(20) == 0 { @pick_page() } else { @pick_page() / size * size }
+}
+
+fn Trial.pick_page(edit self) -> Page {
+  windows[@rng.below(windows.size)] + @rng.below(1 << @window_order)
+}
+
+fn Trial.pick_space(edit self) -> Space { @spaces[@rng.below(@spaces.size)] }

@@ -1,0 +1,87 @@
+// A slow, plain version of the database, written from the spec. It has no trees and no page tables:
+// each page that a space holds just lists all the holdings that it came through.
+import mapdb { Frame, Holder, Page, Range, Refusal, Space }
+
+pub data Holding { id: Int, frame: Frame, lenders: List<Int> }
+
+// `seen` has the id of every holding that the revocation has been due to remove at some time.
+pub data Underway { space: Space, range: Range, seen: Set<Int> = Set() }
+
+pub data Model {
+  holdings: Map<Holder, Holding> = Map(),
+  underway: Map<Int, Underway> = Map(),
+  next_id: Int = 0,
+}
+
+// A request returns every reason that there is to refuse it, and is carried out if there's none.
+
+pub fn Model.supply(edit self, owner: Space, range: Range, first_frame: Frame) -> List<Refusal> {
+  var reasons = @reasons_not_to_receive(owner, range.first, range.size)
+  if first_frame % range.size != 0 { reasons.push(:misaligned(first_frame)) }
+  frames = @holdings.map((_, holding) => holding.frame)
+  owned = frames.filter(frame => first_frame <= frame < first_frame + range.size)
+  if owned.min() is some(frame) { reasons.push(:frame_has_owner(frame)) }
+  if not reasons.is_empty() { return reasons }
+
+  for i in 0..range.size { @add(owner, range.first + i, first_frame + i, []) }
+  []
+}
+
+pub fn Model.lend(edit self, from: Space, range: Range, to: Space, at: Page) -> List<Refusal> {
+  reasons = @reasons_not_to_pass(from, range) + @reasons_not_to_receive(to, at, range.size)
+  if not reasons.is_empty() { return reasons }
+
+  for i in 0..range.size {
+    source = @get(from, range.first + i) else panic("it was checked")
+    @add(to, at + i, source.frame, source.lenders + [source.id])
+  }
+
+  []
+}
+
+pub fn Model.get(self, space: Space, page: Page) -> Holding? {
+  @holdings.get(Holder { space, page })
+}
+
+// Returns the ids of the holdings that a revocation has to remove before it may finish.
+pub fn Model.doomed(self, revocation: Underway) -> Set<Int> {
+  own = Set.of(@within(revocation.space, revocation.range).map(holding => holding.id))
+  derived = @holdings.values().filter(holding => holding.lenders.any(id => own.has(id)))
+  Set.of(derived.map(holding => holding.id))
+}
+
+fn Model.within(self, space: Space, range: Range) -> List<Holding> {
+  @holdings.filter_map((holder, holding) => {
+    is_inside = range.first <= holder.page < range.first + range.size
+    if holder.space == space and is_inside { holding } else { none }
+  })
+}
+
+fn Model.add(edit self, space: Space, page: Page, frame: Frame, lenders: [Int]) {
+  @holdings[Holder { space, page }] = Holding { id: @next_id, frame, lenders: copy lenders }
+  @next_id += 1
+}
+
+fn Model.reasons_not_to_pass(self, space: Space, range: Range) -> List<Refusal> {
+  for page in range.first..range.first + range.size {
+    if @get(space, page) is none { return [:not_mapped(page)] }
+  }
+
+  []
+}
+
+fn Model.reasons_not_to_receive(self, space: Space, first: Page, size: Int) -> List<Refusal> {
+  var reasons = List<Refusal>()
+  if first % size != 0 { reasons.push(:misaligned(first)) }
+  if @is_being_revoked(space, first, size) { reasons.push(:being_revoked) }
+  taken = @holdings.keys().filter(each => each.space == space and first <= each.page < first + size)
+  if taken.map(holder => holder.page).min() is some(page) { reasons.push(:occupied(page)) }
+  reasons
+}
+
+fn Model.is_being_revoked(self, space: Space, first: Page, size: Int) -> Bool {
+  @underway.any((_, each) => {
+    each.space == space
+      and max(first, each.range.first) < min(first + size, each.range.first + each.range.size)
+  })
+}
