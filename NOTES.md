@@ -25,7 +25,8 @@
 6. A call that is refused changes nothing.
 
 ## Other rules
-- While a revocation is underway, its range takes in no pages, so it can't catch loans that had
-  nothing to do with it. A revocation can't be canceled: one that's abandoned keeps its range closed.
+- While a revocation is underway, its range takes in no pages and hands none over, so it neither
+  catches loans that had nothing to do with it nor lets its own escape. A revocation can't be
+  canceled, and one that's abandoned keeps its range closed.
 - A mapping that's removed from under a paused revocation counts toward `max_mappings` until that
   revocation has moved on.

@@ -2,7 +2,7 @@
 // mapping knows its entry's slot. A page is marked `lent` exactly when its mapping has a child.
 //
 // Nothing here refuses a request, so callers have to check theirs first.
-import ./page_tables { PageTables, Root, Slot, low_bits, table_size }
+import ./page_tables { Mark, PageTables, Root, Slot, low_bits, table_size }
 import ./ranges { Page, Range }
 import ./trees { Mapping, Trees }
 
@@ -71,6 +71,28 @@ pub fn Mappings.lend(edit self, from: Region, to: Region) {
       loan = @trees.derive(@mapping_at(sources.after(i)), slots.after(i))
       @tables.entry(slots.after(i)) = u32(loan)
     }
+  }
+}
+
+// Moves each mapping of a full region to an empty one. It keeps its marks and its place in its
+// tree.
+pub fn Mappings.move(edit self, from: Region, to: Region) {
+  run = run_size(from.range)
+  pages = low_bits(run)
+  for offset in 0..from.range.size by table_size {
+    sources = @source_run(from, offset)
+    slots = @tables.prepare(to.root, to.range.first + offset)
+    for mark in Mark.all {
+      @tables.mark(slots, mark, @tables.marked(sources, mark, pages))
+    }
+
+    for i in 0..run {
+      mapping = @mapping_at(sources.after(i))
+      @trees.slot(mapping) = slots.after(i)
+      @tables.entry(slots.after(i)) = u32(mapping)
+    }
+
+    @tables.unmap(sources, pages)
   }
 }
 

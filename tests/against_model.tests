@@ -46,11 +46,15 @@ fn run_trial(seed: u32, window_order: Int, turns: Int) {
 fn Trial.act(edit self, turn: Int) {
   (space, range) = @pick_range()
   (other, at) = (@pick_space(), @pick_start(range.size))
-  match if turn < 2 { 0 } else { @rng.below(12) } {
+  match if turn < 2 { 0 } else { @rng.below(14) } {
     0 => expect_same(@model.supply(space, range, at), () => @db.supply(space, range, at))
     1..=6 =>
       expect_same(@model.lend(space, range, other, at), () => @db.lend(space, range, other, at))
     7 => @start(turn, space, if @rng.below(8) == 0 { Range.all() } else { range })
+    8 | 9 => {
+      reasons = @model.hand_over(space, range, other, at)
+      expect_same(reasons, () => @db.hand_over(space, range, other, at))
+    }
     else => @step(budget: 1 + @rng.below(1 << @window_order))
   }
 }

@@ -39,6 +39,19 @@ pub fn Model.lend(edit self, from: Space, range: Range, to: Space, at: Page) -> 
   []
 }
 
+pub fn Model.hand_over(edit self, from: Space, range: Range, to: Space, at: Page) -> List<Refusal> {
+  var reasons = @reasons_not_to_pass(from, range) + @reasons_not_to_receive(to, at, range.size)
+  if @is_being_revoked(from, range.first, range.size) { reasons.push(:being_revoked) }
+  if not reasons.is_empty() { return reasons }
+
+  for i in 0..range.size {
+    holding = @holdings.swap_remove(Holder { space: from, page: range.first + i })
+    @holdings[Holder { space: to, page: at + i }] = holding else panic("it was checked")
+  }
+
+  []
+}
+
 pub fn Model.get(self, space: Space, page: Page) -> Holding? {
   @holdings.get(Holder { space, page })
 }
