@@ -46,7 +46,7 @@ fn run_trial(seed: u32, window_order: Int, turns: Int) {
 fn Trial.act(edit self, turn: Int) {
   (space, range) = @pick_range()
   (other, at) = (@pick_space(), @pick_start(range.size))
-  match if turn < 2 { 0 } else { @rng.below(14) } {
+  match if turn < 2 { 0 } else { @rng.below(18) } {
     0 => expect_same(@model.supply(space, range, at), () => @db.supply(space, range, at))
     1..=6 =>
       expect_same(@model.lend(space, range, other, at), () => @db.lend(space, range, other, at))
@@ -54,6 +54,14 @@ fn Trial.act(edit self, turn: Int) {
     8 | 9 => {
       reasons = @model.hand_over(space, range, other, at)
       expect_same(reasons, () => @db.hand_over(space, range, other, at))
+    }
+    10..=12 => {
+      page = range.first + @rng.below(range.size)
+      expect_same(@model.write(space, page), () => { _ = @db.write(space, page) })
+    }
+    13 => {
+      @model.clear_writes(space, range)
+      @db.clear_writes(space, range)
     }
     else => @step(budget: 1 + @rng.below(1 << @window_order))
   }
@@ -104,9 +112,16 @@ fn Trial.compare(edit self) {
     for window in windows {
       for page in window..window + (1 << @window_order) {
         expect @db.translate(space, page) == @model.get(space, page)?.frame
+        is_written = @model.has_borrower_written(space, page)
+        expect @db.has_borrower_written(space, Range.page(page)) == is_written
       }
     }
   }
+
+  (asker, range) = @pick_range()
+  pages = List.filled_by(range.size, i => range.first + i)
+  first_written = pages.filter(page => @model.has_borrower_written(asker, page)).min()
+  expect @db.first_written_page(asker, range) == first_written
 
   holders = Map.of_pairs(@model.holdings.map((holder, holding) => (holding.id, holder)))
   for _, holding in @model.holdings { expect holding.lenders.all(id => holders.has(id)) }

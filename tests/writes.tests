@@ -1,0 +1,67 @@
+import mapdb { Range }
+import ./helpers { world }
+
+test "a write is reported to each lender that the page came through, and to nobody else" {
+  var (db, owner, a, b, c) = world()
+  for space in [a, c] { db.lend(owner, Range(0, 256), space, at: 256) }
+  db.lend(a, Range(320, 64), b, at: 0)
+  expect not db.has_borrower_written(owner, Range.all())
+
+  expect db.write(b, 6) == 1094
+  expect db.first_written_page(owner, Range.all()) == 70
+  expect db.first_written_page(a, Range.all()) == 326
+  expect not db.has_borrower_written(owner, Range.page(71))
+  for space in [b, c] { expect not db.has_borrower_written(space, Range.all()) }
+}
+
+test "an owner's own write isn't a borrower's, and doesn't hide one" {
+  var (db, owner, a, _, _) = world()
+  db.lend(owner, Range.page(0), a, at: 0)
+  _ = db.write(owner, 0)
+  for space in [owner, a] { expect not db.has_borrower_written(space, Range.all()) }
+  _ = db.write(a, 0)
+  expect db.has_borrower_written(owner, Range.page(0))
+}
+
+test "a write is still reported after the borrower has been revoked" {
+  var (db, owner, a, b, _) = world()
+  db.lend(owner, Range.page(0), a, at: 0)
+  db.lend(a, Range.page(0), b, at: 0)
+  revocation = db.start_revoke(each(owner, a), Range.page(0))
+  _ = db.step(revocation, 1)
+  _ = db.write(b, 0)
+  db.finish(revocation)
+  expect db.write(b, 0) fails :not_mapped(0)
+  expect db.has_borrower_written(owner, Range.page(0))
+}
+
+test "the record goes with a page that's handed over" {
+  var (db, owner, a, b, c) = world()
+  db.lend(owner, Range.page(0), a, at: 0)
+  _ = db.write(a, 0)
+  db.hand_over(a, Range.page(0), b, at: 0)
+  db.hand_over(owner, Range(0, 2), c, at: 8)
+  expect db.first_written_page(c, Range.all()) == 8
+  for space in [owner, a, b] { expect not db.has_borrower_written(space, Range.all()) }
+}
+
+test "a borrower can't hide a write from the owner by clearing it" {
+  var (db, owner, a, b, _) = world()
+  db.lend(owner, Range.page(0), a, at: 0)
+  db.lend(a, Range.page(0), b, at: 0)
+  _ = db.write(b, 0)
+  for space in [a, b] { db.clear_writes(space, Range.all()) }
+  expect db.has_borrower_written(owner, Range.all()) and not db.has_borrower_written(a, Range.all())
+}
+
+test "a write after a clear is reported again" {
+  var (db, owner, a, b, _) = world()
+  db.lend(owner, Range.page(0), a, at: 0)
+  db.lend(a, Range.page(0), b, at: 0)
+  _ = db.write(b, 0)
+  db.clear_writes(owner, Range.page(0))
+  expect not db.has_borrower_written(owner, Range.all()) and db.has_borrower_written(a, Range.all())
+
+  _ = db.write(each(a, b), 0)
+  expect db.has_borrower_written(owner, Range.all())
+}
