@@ -46,7 +46,7 @@ fn run_trial(seed: u32, window_order: Int, turns: Int) {
 fn Trial.act(edit self, turn: Int) {
   (space, range) = @pick_range()
   (other, at) = (@pick_space(), @pick_start(range.size))
-  match if turn < 2 { 0 } else { @rng.below(18) } {
+  match if @model.holdings.is_empty() { 0 } else { @rng.below(19) } {
     0 => expect_same(@model.supply(space, range, at), () => @db.supply(space, range, at))
     1..=6 =>
       expect_same(@model.lend(space, range, other, at), () => @db.lend(space, range, other, at))
@@ -63,6 +63,7 @@ fn Trial.act(edit self, turn: Int) {
       @model.clear_writes(space, range)
       @db.clear_writes(space, range)
     }
+    14 => @replace_if_unused(other)
     else => @step(budget: 1 + @rng.below(1 << @window_order))
   }
 }
@@ -77,17 +78,28 @@ fn expect_same(reasons: [Refusal], request: fn() fails Refusal) {
 }
 
 fn Trial.start(edit self, key: Int, space: Space, range: Range) {
-  @running.push(Running { revocation: @db.start_revoke(space, range), key })
-  @model.underway[key] = Underway { space, range }
+  is_release = @rng.below(3) == 0
+  revocation = if is_release {
+    @db.start_release(space, range)
+  } else {
+    @db.start_revoke(space, range)
+  }
+
+  @running.push(Running { revocation, key })
+  @model.underway[key] = Underway { space, range, is_release }
+}
+
+fn Trial.replace_if_unused(edit self, space: Space) {
+  reasons = @model.reasons_not_to_remove(space)
+  expect_same(reasons, () => @db.remove_space(space))
+  if not reasons.is_empty() { return }
+  @spaces.retain(each => each != space)
+  @spaces.push(@db.add_space())
 }
 
 fn Trial.step(edit self, budget: Int) {
   if @running.is_empty() { return }
-  for key in @model.underway.keys() {
-    due = @model.doomed(@model.underway[key])
-    @model.underway[key].seen.add_all(due)
-  }
-
+  @model.note_what_is_due()
   at = @rng.below(@running.size)
   Running { revocation, key, work } = @running[at]
   doomed = @model.doomed(@model.underway[key])
@@ -96,7 +108,7 @@ fn Trial.step(edit self, budget: Int) {
   for holder in removed { expect doomed.has(@model.holdings[holder].id) }
   expect removed.size <= progress.work <= budget
   expect progress.is_finished or progress.work == budget
-  expect work + progress.work <= 3 * @model.underway[key].seen.size
+  expect work + progress.work <= @model.underway[key].work_allowed()
 
   for holder in removed { _ = @model.holdings.swap_remove(holder) }
   @running[at].work += progress.work
