@@ -1,0 +1,132 @@
+// Runs each call on millions of mappings, in the shapes that would show up hidden scans, and prints
+// how long it took. It checks the answers and the units of work, but not the times.
+import mapdb { MapDb, Range, Revocation }
+import random
+
+const budget = 256
+
+// With pages of 4 KiB, this is 16 GiB.
+const pages = 1 << 22
+const million = 1 << 20
+
+fn main() {
+  large_ranges()
+  widely_shared_page()
+  long_chain()
+  scattered_pages()
+}
+
+fn large_ranges() {
+  var db = MapDb.new(), rng = random.new(1)
+  (owner, a, b, c) = (db.add_space(), db.add_space(), db.add_space(), db.add_space())
+  all = Range(0, pages)
+  timed("supply, a page", pages, () => db.supply(owner, all, first_frame: pages))
+  timed("lend, a page", 2 * pages, () => {
+    db.lend(owner, all, a, at: 0)
+    db.lend(a, all, b, at: 0)
+  })
+
+  timed("hand over, a page", pages, () => db.hand_over(b, all, c, at: 0))
+  timed("translate, at random", million, () => {
+    for _ in 0..million {
+      page = rng.below(pages)
+      verify(db.translate(c, page) == pages + page)
+    }
+  })
+
+  timed("first write, in order", pages, () => for page in 0..pages { _ = db.write(c, page) })
+  timed("clear writes, a page", pages, () => db.clear_writes(a, all))
+  revoke_in_steps("revoke large ranges", edit db, db.start_revoke(owner, all), derived: 2 * pages)
+  verify(db.has_borrower_written(owner, all))
+
+  timed("lend one page and revoke a whole space", million, () => {
+    for _ in 0..million {
+      db.lend(owner, Range.page(rng.below(pages)), a, at: 0)
+      verify(db.step(db.start_revoke(owner, Range.all()), 3).is_finished)
+    }
+  })
+
+  timed("release, a page", pages, () => db.finish(db.start_release(owner, Range.all())))
+  verify(db.mapping_count() == 0)
+}
+
+fn widely_shared_page() {
+  var db = MapDb.new()
+  (owner, a, b) = (db.add_space(), db.add_space(), db.add_space())
+  db.supply(owner, Range.page(0), first_frame: 0)
+  for page in 0..million { db.lend(owner, Range.page(0), a, at: page) }
+  timed("lend and revoke beside a million other loans", million, () => {
+    for page in 0..million {
+      db.lend(a, Range.page(page), b, at: 0)
+      verify(db.step(db.start_revoke(a, Range.page(page)), 3).is_finished)
+    }
+  })
+
+  timed("list loans, a loan", million, () => verify(db.loans(owner, 0).size == million))
+  revoke_in_steps("revoke a wide tree", edit db, db.start_revoke(owner, Range.all()), million)
+}
+
+fn long_chain() {
+  var db = MapDb.new()
+  space = db.add_space()
+  db.supply(space, Range.page(0), first_frame: 0)
+  for page in 0..million { db.lend(space, Range.page(page), space, at: page + 1) }
+  timed(
+    "write at the end of a chain",
+    million,
+    () => for _ in 0..million { _ = db.write(space, million) },
+  )
+
+  // These are all paused partway down, and have the chain removed from under them.
+  paused = List.filled_by(1000, i => db.start_revoke(space, Range.page(1000 * i)))
+  for revocation in paused { _ = db.step(revocation, 2000) }
+  revoke_in_steps("revoke a chain", edit db, db.start_revoke(space, Range.page(0)), million)
+  for revocation in paused { verify(db.step(revocation, 2000).is_finished) }
+  verify(db.mapping_count() == 1 and db.has_borrower_written(space, Range.page(0)))
+}
+
+fn scattered_pages() {
+  var db = MapDb.new(), rng = random.new(2)
+  (owner, a) = (db.add_space(), db.add_space())
+  count = million / 8
+  timed("supply and lend a lone page", count, () => {
+    for frame in 0..count {
+      page = Range.page(rng.below(1 << 52))
+      db.supply(owner, page, first_frame: frame)
+      db.lend(owner, page, a, at: rng.below(1 << 52))
+    }
+  })
+
+  revoke_in_steps("revoke lone pages", edit db, db.start_revoke(owner, Range.all()), count)
+  db.remove_space(a)
+}
+
+fn revoke_in_steps(name: Str, edit db: MapDb, revocation: Revocation, derived: Int) {
+  var work = 0, times = List<Duration>()
+  loop {
+    start = Clock.monotonic()
+    progress = db.step(revocation, budget)
+    times.push(Clock.monotonic() - start)
+    work += progress.work
+    if progress.is_finished { break }
+  }
+
+  verify(derived <= work <= 3 * derived)
+  times.sort()
+  report("{name}, a mapping", times.sum(time => time.micros()), derived)
+  Console.print("{"".pad_start(10)}99% of its steps took at most {times[times.size * 99 / 100]}")
+}
+
+fn timed<E>(name: Str, count: Int, work: fn() fails E) fails E {
+  start = Clock.monotonic()
+  work()
+  report(name, (Clock.monotonic() - start).micros(), count)
+}
+
+fn report(name: Str, micros: Int, count: Int) {
+  Console.print("{"{micros * 1000 / count}".pad_start(5)} ns  {name}")
+}
+
+fn verify(is_right: Bool) {
+  if not is_right { panic("the database gave a wrong answer") }
+}
