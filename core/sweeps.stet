@@ -30,22 +30,31 @@ pub type Sweep { pub readonly region: Region, extent: Extent, path: Path? }
 pub fn Sweep.new(region: Region, extent: Extent) -> Sweep { Sweep { region, extent, path: none } }
 
 pub fn Sweep.run(edit self, edit mappings: Mappings, budget: Budget) -> Progress {
+  // This doesn't outlast the step, since its leaf could then be reused for another space.
+  var last_page: Slot? = none
   for work in 0..budget {
     if @path is some(path) {
       @path = advance(edit mappings, path, @extent)
     } else {
-      slot = @next_page(mappings) else return Progress { work, is_finished: true }
+      slot = @next_page(mappings, last_page) else return Progress { work, is_finished: true }
+      last_page = slot
       top = mappings.mapping_at(slot)
       mappings.pin(top)
       @path = Path { top, at: top }
     }
   }
 
-  Progress { work: budget, is_finished: @path is none and @next_page(mappings) is none }
+  Progress { work: budget, is_finished: @path is none and @next_page(mappings, last_page) is none }
 }
 
-fn Sweep.next_page(self, mappings: Mappings) -> Slot? {
-  mappings.tables.first_marked(@region.root, @region.range, @extent.mark)
+// The next page is usually in the same leaf as the last, which saves a walk from the root.
+fn Sweep.next_page(self, mappings: Mappings, last_page: Slot?) -> Slot? {
+  Region { root, range } = @region
+  if last_page is some(last) {
+    if mappings.tables.first_marked_beside(last, range, @extent.mark) is some(slot) { return slot }
+  }
+
+  mappings.tables.first_marked(root, range, @extent.mark)
 }
 
 // Does one unit of work, and returns none once it has left the tree. A path only goes down to a
