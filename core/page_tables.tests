@@ -82,6 +82,21 @@ test "marking no pages leaves no trace in the tables above" {
   expect tables.first_page(root, Range.all(), :lent) == 64
 }
 
+test "a flag stays set until its page is unmapped or all are cleared" {
+  var tables = PageTables.new()
+  root = tables.add_root(0)
+  for page in [0, 1] { tables.map(root, page) }
+  (first, second) = (tables.prepare(root, 0), tables.prepare(root, 1))
+  expect tables.set_flag(first) and tables.set_flag(second) and not tables.set_flag(first)
+
+  tables.clear_all_flags()
+  expect tables.set_flag(first) and tables.set_flag(second)
+
+  tables.unmap(second)
+  tables.map(root, 1)
+  expect tables.set_flag(second) and not tables.set_flag(first)
+}
+
 test "freed tables are used again, and come back empty" {
   var tables = PageTables.new()
   root = tables.add_root(0)
@@ -98,7 +113,7 @@ test "freed tables are used again, and come back empty" {
 
 // No test has the memory to get this far, so it starts just short of the limit.
 test "there's no room for a table that a slot couldn't name" {
-  tables = PageTables { tables: [], first_free: no_table, in_use: max_tables - 3 }
+  tables = PageTables { in_use: max_tables - 3 }
   expect tables.has_room(1) and not tables.has_room(2)
   expect slot_at(max_tables - 1, 63) < no_slot
 }

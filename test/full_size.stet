@@ -77,6 +77,13 @@ fn long_chain() {
     () => for _ in 0..million { _ = db.write(space, million) },
   )
 
+  timed("clear the writes of a whole chain, a page", million, () => {
+    db.clear_writes(space, Range.all())
+  })
+
+  verify(not db.has_borrower_written(space, Range.all()))
+  _ = db.write(space, million)
+
   // These are all paused partway down, and have the chain removed from under them.
   paused = List.filled_by(1000, i => db.start_revoke(space, Range.page(1000 * i)))
   for revocation in paused { _ = db.step(revocation, 2000) }
