@@ -30,3 +30,8 @@
   canceled, and one that's abandoned keeps its range closed.
 - A mapping that's removed from under a paused revocation counts toward `max_mappings` until that
   revocation has moved on.
+- A space may lend or hand pages to itself, or lend them back to their owner. Such a loan is like any
+  other, so a write through it counts as a borrower's.
+- A space's own write isn't reported to itself, nor to whoever it hands the page to.
+- Every loan is writable, since the spec has no access rights.
+- A step of a revocation that has finished does nothing, even to loans that were made since.
