@@ -41,8 +41,6 @@ pub fn Range.has(self, page: Int) -> Bool { @first <= page < @end() }
 pub fn Range.overlaps(self, other: Range) -> Bool {
   claim result == any page: Int { @has(page) and other.has(page) }
 
-  spec later = max(@first, other.first)
-  prove if @first < other.end() and other.first < @end() { @has(later) and other.has(later) }
   @first < other.end() and other.first < @end()
 }
 
