@@ -69,9 +69,10 @@ unit removes at most one mapping, and makes a few walks of at most nine table le
 The other calls aren't done in steps. Passing pages on takes time for each page, and for each
 revocation that the two spaces have underway. A write may visit each lender of its page.
 
-A mapping takes about 29 bytes in a large range, and a lone page up to 700. Freed memory is reused,
-but isn't returned until the database is dropped. These times are from one core of a small server,
-for ranges of 4 million pages. To repeat them, run what `stet build test/full_size.stet` makes.
+A loan takes about 29 bytes a page in a large range, and up to 700 for a lone page. Freed memory is
+reused, but isn't returned until the database is dropped. These times are from one core of a small
+server, with 4 million pages in each space, or 131,072 lone ones. To repeat them, run what
+`stet build test/full_size.stet` makes.
 
 | For each page or mapping | Time |
 |-|-:|

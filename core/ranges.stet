@@ -39,10 +39,18 @@ pub fn Range.end(self) -> Int { @first + @size }
 pub fn Range.has(self, page: Int) -> Bool { @first <= page < @end() }
 
 pub fn Range.overlaps(self, other: Range) -> Bool {
-  claim result == any page: Int { @has(page) and other.has(page) }
+  claim result == any page: Int { is_inside(page, self) and is_inside(page, other) }
+
+  // If they share any page, they share the later of their first pages.
+  spec later = max(@first, other.first)
+  prove if @first < other.end() and other.first < @end() {
+    is_inside(later, self) and is_inside(later, other)
+  }
 
   @first < other.end() and other.first < @end()
 }
+
+spec fn is_inside(page: Int, range: Range) -> Bool { 0 <= page - range.first < range.size }
 
 spec fn is_aligned(first: Int, size: Int) -> Bool {
   0 <= first
