@@ -1,6 +1,8 @@
 import mapdb { Range }
 import ./helpers { world }
 
+type Departure = handed_over | revoked | released
+
 test "a write is reported to each lender that the page came through, and to nobody else" {
   var (db, owner, a, b, c) = world()
   for space in [a, c] { db.lend(owner, Range(0, 256), space, at: 256) }
@@ -64,4 +66,24 @@ test "a write after a clear is reported again" {
 
   _ = db.write(each(a, b), 0)
   expect db.has_borrower_written(owner, Range.all())
+}
+
+// The page that leaves has been written through, so its lenders need no second report. The next
+// page to take its place has other lenders, who do.
+test "a write is reported though the last page in its place had been written too" {
+  var (db, owner, a, b, _) = world()
+  size = each(1, 2, 32, 64, 128)
+  page = each(0, size / 2, size - 1)
+  db.lend(owner, Range(0, max(2 * size, 4)), a, at: 0)
+  _ = db.write(a, page)
+  match each(Departure.all) {
+    :handed_over => db.hand_over(a, Range(0, size), b, at: 0)
+    :revoked => db.finish(db.start_revoke(owner, Range(0, size)))
+    :released => db.finish(db.start_release(a, Range(0, size)))
+  }
+
+  db.supply(owner, Range.page(500), first_frame: 0)
+  db.lend(owner, Range.page(500), a, at: page)
+  _ = db.write(a, page)
+  expect db.has_borrower_written(owner, Range.page(500))
 }
