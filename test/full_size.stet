@@ -1,5 +1,5 @@
 // Runs each call on millions of mappings, in the shapes that would show up hidden scans, and prints
-// how long it took. It checks the answers and the units of work, but not the times.
+// how long it took. It checks the answers and the units of work. no_hidden_scans.stet checks times.
 import mapdb { MapDb, Range, Revocation }
 import random
 

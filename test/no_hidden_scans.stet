@@ -1,0 +1,87 @@
+// A step could do more than it reports. So this times the same calls in a database that has almost
+// nothing else in it, and in one where their pages and their spaces have many other loans.
+import mapdb { MapDb, Range, Space }
+
+// Each call is timed on this many pages, each of which has this many other loans in the crowd.
+const pages = 512
+const crowd = 2048
+
+// The crowd's deeper page tables cost a few times as much. A scan costs hundreds of times.
+const max_slowdown = 16
+
+// Only the fastest round counts, so that other work on the machine can't fail the test.
+const rounds = 50
+
+type Call = lend | write | ask | clear_writes | hand_over | list_loans | release | revoke
+
+type World { db: MapDb, owner: Space, lender: Space, borrower: Space }
+
+fn main() -> u8 {
+  (alone, crowded) = (fastest_times(others: 0), fastest_times(others: crowd))
+  for call in Call.all {
+    Console.print("{call.name}: {alone[call]} alone, {crowded[call]} crowded")
+  }
+
+  // The clock is only read to the microsecond.
+  slow = Call.all.filter(call => crowded[call] > (alone[call] + 1us) * max_slowdown)
+  if slow.is_empty() { return 0 }
+  Log.line("unrelated loans slow down {slow}")
+  1
+}
+
+fn fastest_times(others: Int) -> Map<Call, Duration> {
+  var world = World.new(others), fastest = Map<Call, Duration>()
+  for _ in 0..rounds {
+    for call in Call.all {
+      start = Clock.monotonic()
+      world.make(call)
+      time = Clock.monotonic() - start
+      fastest[call] = min(time, fastest.get(call) else time)
+    }
+  }
+
+  fastest
+}
+
+// The lender has the owner's pages at the same numbers, with half the other loans made before that
+// one and half after. Each of the others is lent on, and written.
+fn World.new(others: Int) -> World {
+  var db = MapDb.new()
+  (owner, lender, borrower) = (db.add_space(), db.add_space(), db.add_space())
+  db.supply(owner, Range(0, pages), first_frame: 0)
+  for i in 0..=others {
+    at = if i == others / 2 { 0 } else { (2 + i) * pages }
+    db.lend(owner, Range(0, pages), lender, at)
+    if at == 0 { continue }
+    db.lend(lender, Range(at, pages), borrower, at)
+    for page in at..at + pages { _ = db.write(borrower, page) }
+  }
+
+  World { db, owner, lender, borrower }
+}
+
+// Making each call in turn leaves the database as it was.
+fn World.make(edit self, call: Call) {
+  match call {
+    :lend => for page in 0..pages {
+      @db.lend(@owner, Range.page(page), @borrower, at: pages + page)
+      @db.lend(@lender, Range.page(page), @lender, at: pages + page)
+    }
+    :write => for page in 0..pages { _ = @db.write(@lender, pages + page) }
+    :ask => for _ in 0..pages { verify(@db.first_written_page(@lender, Range.all()) == 0) }
+    :clear_writes => for page in 0..pages { @db.clear_writes(@lender, Range.page(page)) }
+    :hand_over => for page in 0..pages {
+      @db.hand_over(@lender, Range.page(pages + page), @borrower, at: page)
+    }
+    :list_loans => for page in 0..pages { verify(@db.loans(@lender, page).size == 1) }
+    :release => @db.finish(@db.start_release(@borrower, Range(pages, pages)))
+    :revoke => {
+      @db.finish(@db.start_revoke(@lender, Range(0, pages)))
+      verify(@db.translate(@borrower, 0) is none)
+    }
+  }
+}
+
+fn verify(is_right: Bool) {
+  if not is_right { panic("the database gave a wrong answer") }
+}
