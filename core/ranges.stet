@@ -9,6 +9,7 @@ pub type Page = Int where 0 <= it < page_count
 // A power of two of pages, which starts at a multiple of its size.
 pub type Range { pub readonly first: Page, pub readonly size: Int }
   where 1 <= size <= page_count - first
+  claim is_aligned(@first, @size)
 
 Range is Equal
 
