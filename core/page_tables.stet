@@ -23,7 +23,8 @@ pub type Slot = distinct u32
 
 pub const no_slot = Slot(0xffff_ffff)
 
-// Only `mapped` means anything to this module. A page with any other mark has to be mapped too.
+// Only `map` and `unmap` change `mapped`. The other marks mean nothing to this module, and only a
+// page that's mapped can have them.
 pub type Mark = mapped | lent | written
 
 // How many low bits of a page's number are left to the tables below. It's 0 in a leaf.
@@ -54,7 +55,7 @@ pub type PageTables {
 
 pub fn PageTables.new() -> PageTables { PageTables {} }
 
-// Says whether this many more calls of `prepare` or `add_root` are sure to find their tables.
+// Says whether this many more calls of `map` or `add_root` are sure to find their tables.
 pub fn PageTables.has_room(self, calls: Int) -> Bool { calls <= (max_tables - @in_use) / 2 }
 
 pub fn PageTables.add_root(edit self, tag: u64) -> Root {
@@ -103,25 +104,18 @@ pub fn PageTables.first_marked_beside(self, slot: Slot, range: Range, mark: Mark
   if found == 0 { none } else { slot_at(slot.leaf(), found.trailing_zeros()) }
 }
 
-// Returns the slot for a page, and makes its leaf if there isn't one. The caller then has to mark
-// some page of that leaf as mapped, before it does anything else to the tree.
-pub fn PageTables.prepare(edit self, root: Root, page: Page) -> Slot {
-  var at = u32(root)
-  while @tables[at].shift > 0 {
-    position = @tables[at].position(page)
-    if (@tables[at].marked(:mapped) & bit(position)) == 0 {
-      at = @add_child(at, page, shift: 0)
-    } else {
-      child = @tables[at].entries[position]
-      at = if @tables[child].covers(page) { child } else { @add_fork(child, page) }
-    }
-  }
-
-  slot_at(at, @tables[at].position(page))
+// Maps some pages of one leaf, and returns the first one's slot.
+pub fn PageTables.map(edit self, root: Root, first: Page, count: Int) -> Slot {
+  leaf = @prepare(root, first)
+  position = @tables[leaf].position(first)
+  @add_marks(leaf, :mapped, low_bits(count) << position)
+  slot_at(leaf, position)
 }
 
-pub fn PageTables.entry(self, slot: Slot) -> edit u32 {
-  @tables[slot.leaf()].entries[slot.position()]
+pub fn PageTables.entry(self, slot: Slot) -> u32 { @tables[slot.leaf()].entries[slot.position()] }
+
+pub fn PageTables.set_entry(edit self, slot: Slot, entry: u32) {
+  @tables[slot.leaf()].entries[slot.position()] = entry
 }
 
 pub fn PageTables.page_of(self, slot: Slot) -> Page { @tables[slot.leaf()].first + slot.position() }
@@ -149,7 +143,23 @@ pub fn PageTables.marked(self, slot: Slot, mark: Mark, pages: u64 = 1) -> u64 {
 }
 
 pub fn PageTables.mark(edit self, slot: Slot, mark: Mark, pages: u64 = 1) {
-  var at = slot.leaf(), bits = pages << slot.position()
+  @add_marks(slot.leaf(), mark, pages << slot.position())
+}
+
+pub fn PageTables.unmark(edit self, slot: Slot, mark: Mark, pages: u64 = 1) {
+  @remove_marks(slot.leaf(), mark, pages << slot.position())
+}
+
+// Takes all the marks and flags off the pages, and frees any tables that are no longer needed.
+pub fn PageTables.unmap(edit self, slot: Slot, pages: u64 = 1) {
+  (leaf, bits) = (slot.leaf(), pages << slot.position())
+  for mark in Mark.all { @remove_marks(leaf, mark, bits) }
+  @tables[leaf].flags &= ~bits
+  if @tables[leaf].marked(:mapped) == 0 { @remove_leaf(leaf) }
+}
+
+fn PageTables.add_marks(edit self, leaf: u32, mark: Mark, positions: u64) {
+  var at = leaf, bits = positions
   while bits != 0 {
     edit table = @tables[at]
     was_marked = table.marked(mark) != 0
@@ -159,8 +169,8 @@ pub fn PageTables.mark(edit self, slot: Slot, mark: Mark, pages: u64 = 1) {
   }
 }
 
-pub fn PageTables.unmark(edit self, slot: Slot, mark: Mark, pages: u64 = 1) {
-  var at = slot.leaf(), bits = pages << slot.position()
+fn PageTables.remove_marks(edit self, leaf: u32, mark: Mark, positions: u64) {
+  var at = leaf, bits = positions
   loop {
     edit table = @tables[at]
     if (table.marked(mark) & bits) == 0 { return }
@@ -170,11 +180,25 @@ pub fn PageTables.unmark(edit self, slot: Slot, mark: Mark, pages: u64 = 1) {
   }
 }
 
-// Takes all the marks and flags off the pages, and frees any tables that are no longer needed.
-pub fn PageTables.unmap(edit self, slot: Slot, pages: u64 = 1) {
-  for mark in Mark.all { @unmark(slot, mark, pages) }
-  @tables[slot.leaf()].flags &= ~(pages << slot.position())
-  if @tables[slot.leaf()].marked(:mapped) == 0 { @remove_leaf(slot.leaf()) }
+// Returns a page's leaf, which is new and empty if there wasn't one.
+fn PageTables.prepare(edit self, root: Root, page: Page) -> u32 {
+  at = @lowest_table(root, page)
+  if @tables[at].shift == 0 { return at }
+  position = @tables[at].position(page)
+  if (@tables[at].marked(:mapped) & bit(position)) == 0 { return @add_child(at, page, shift: 0) }
+  @add_child(@add_fork(@tables[at].entries[position], page), page, shift: 0)
+}
+
+// Returns the lowest of a tree's tables that covers the page.
+fn PageTables.lowest_table(self, root: Root, page: Page) -> u32 {
+  var at = u32(root)
+  loop {
+    table = @tables[at]
+    position = table.position(page)
+    if table.shift == 0 or (table.marked(:mapped) & bit(position)) == 0 { return at }
+    if not @tables[table.entries[position]].covers(page) { return at }
+    at = table.entries[position]
+  }
 }
 
 fn PageTables.bit_in_parent(self, child: u32) -> u64 {

@@ -7,12 +7,6 @@ fn scattered_page(edit rng: random.Rng) -> Page {
   page % (1 << 52)
 }
 
-fn PageTables.map(edit self, root: Root, page: Page, entry: u32 = 0) {
-  slot = @prepare(root, page)
-  @entry(slot) = entry
-  @mark(slot, :mapped)
-}
-
 fn PageTables.first_page(self, root: Root, range: Range, mark: Mark) -> Page? {
   @page_of(try @first_marked(root, range, mark))
 }
@@ -44,7 +38,7 @@ test "the tables agree with a Map, and take no more room than their pages need" 
         }
       }
     } else {
-      tables.map(root, page, u32(turn))
+      tables.set_entry(tables.map(root, page, 1), u32(turn))
       entries[page] = u32(turn)
     }
 
@@ -63,8 +57,7 @@ test "the tables agree with a Map, and take no more room than their pages need" 
 test "several pages of a leaf are marked and unmapped at once" {
   var tables = PageTables.new()
   root = tables.add_root(0)
-  slot = tables.prepare(root, 120)
-  tables.mark(slot, :mapped, low_bits(8))
+  slot = tables.map(root, 120, 8)
   tables.mark(slot, :written, 0b1000_0100)
   expect tables.marked(slot.after(2), :written, low_bits(6)) == 0b10_0001
 
@@ -76,45 +69,43 @@ test "several pages of a leaf are marked and unmapped at once" {
 test "marking no pages leaves no trace in the tables above" {
   var tables = PageTables.new()
   root = tables.add_root(0)
-  for page in [0, 64] { tables.map(root, page) }
-  tables.mark(tables.prepare(root, 0), :lent, 0)
-  tables.mark(tables.prepare(root, 64), :lent)
+  (first, second) = (tables.map(root, 0, 1), tables.map(root, 64, 1))
+  tables.mark(first, :lent, 0)
+  tables.mark(second, :lent)
   expect tables.first_page(root, Range.all(), :lent) == 64
 }
 
 test "a flag stays set until its page is unmapped or all are cleared" {
   var tables = PageTables.new()
   root = tables.add_root(0)
-  for page in [0, 1] { tables.map(root, page) }
-  (first, second) = (tables.prepare(root, 0), tables.prepare(root, 1))
+  (first, second) = (tables.map(root, 0, 1), tables.map(root, 1, 1))
   expect tables.set_flag(first) and tables.set_flag(second) and not tables.set_flag(first)
 
   tables.clear_all_flags()
   expect tables.set_flag(first) and tables.set_flag(second)
 
   tables.unmap(second)
-  tables.map(root, 1)
+  expect tables.map(root, 1, 1) == second
   expect tables.set_flag(second) and not tables.set_flag(first)
 }
 
 test "unmapping several pages clears the flags of just those" {
   var tables = PageTables.new()
-  slot = tables.prepare(tables.add_root(0), 0)
-  tables.mark(slot, :mapped, low_bits(8))
+  root = tables.add_root(0)
+  slot = tables.map(root, 0, 8)
   for i in 0..8 { _ = tables.set_flag(slot.after(i)) }
   tables.unmap(slot.after(2), low_bits(4))
-  tables.mark(slot, :mapped, low_bits(8))
+  expect tables.map(root, 2, 4) == slot.after(2)
   for i in 0..8 { expect tables.set_flag(slot.after(i)) == (2 <= i < 6) }
 }
 
 test "freed tables are used again, and come back empty" {
   var tables = PageTables.new()
   root = tables.add_root(0)
-  tables.map(root, 0)
+  _ = tables.map(root, 0, 1)
   for level in 1..9 {
     page = 1 << (6 * level)
-    tables.map(root, page)
-    tables.unmap(tables.prepare(root, page))
+    tables.unmap(tables.map(root, page, 1))
     expect tables.find(root, page) is none and tables.find(root, 0) is not none
   }
 
