@@ -60,3 +60,7 @@ spec fn is_aligned(first: Int, size: Int) -> Bool {
     and (any order in 0..53 { size == 1 << order })
     and first % size == 0
 }
+
+pub proof fn aligned_by_bits(range: Range) {
+  claim (range.size & (range.size - 1)) == 0 and (range.first & (range.size - 1)) == 0
+}
