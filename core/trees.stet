@@ -77,6 +77,21 @@ pub spec fn Trees.has_same_pins(self, before: Trees) -> Bool {
   }
 }
 
+pub spec fn Trees.has_pin_set(
+  self,
+  before: Trees,
+  mapping: Mapping,
+  pinner: Pinner,
+  to: Bool,
+) -> Bool {
+  every other: Mapping {
+    every who: Pinner {
+      @is_pinned(other, who)
+        == if other == mapping and who == pinner { to } else { before.is_pinned(other, who) }
+    }
+  }
+}
+
 pub spec fn Trees.differs_only_at(self, before: Trees, mapping: Mapping) -> Bool {
   every other: Mapping { other == mapping or @record(other) == before.record(other) }
 }
@@ -147,12 +162,7 @@ pub fn Trees.pin(edit self, mapping: Mapping, pinner: ProofOnly<Pinner>) {
   proved require @is_valid() and @is_live(mapping)
   claim @is_valid() and @in_use == old @in_use
   claim every other: Mapping { @record(other) == (old self).record(other) }
-  claim every other: Mapping {
-    every who: Pinner {
-      @is_pinned(other, who)
-        == ((old self).is_pinned(other, who) or (other == mapping and who == pinner))
-    }
-  }
+  claim @has_pin_set(old self, mapping, pinner, to: true)
 
   @node(mapping).pins += 1
   @node(mapping).pinners = proof_only(@at(mapping).pinners.with_key(pinner))
@@ -162,12 +172,7 @@ pub fn Trees.unpin(edit self, mapping: Mapping, pinner: ProofOnly<Pinner>) {
   proved require @is_valid() and @is_pinned(mapping, pinner)
   claim @is_valid() and old @in_use - Int(not @is_live(mapping)) <= @in_use <= old @in_use
   claim every other: Mapping { @record(other) == (old self).record(other) }
-  claim every other: Mapping {
-    every who: Pinner {
-      @is_pinned(other, who)
-        == ((old self).is_pinned(other, who) and not (other == mapping and who == pinner))
-    }
-  }
+  claim @has_pin_set(old self, mapping, pinner, to: false)
 
   @node(mapping).pins -= 1
   @node(mapping).pinners = proof_only(@at(mapping).pinners.without(pinner))
