@@ -7,7 +7,7 @@
 // If a page's flag is set, all its ancestors are marked `written`, so a write has nothing to add.
 //
 // Nothing here refuses a request, so callers have to check theirs first.
-part proofs/mappings
+part proofs/mappings, proofs/runs
 
 import ./page_tables {
   Mark, PageTables, Root, Slot, low_bits, no_slot, table_size, fits_in_leaf, is_among, is_in_run,
@@ -22,7 +22,7 @@ pub type Mappings {
   pub readonly tables: PageTables,
   pub readonly trees: Trees,
   // A page table of its own, in which a frame is mapped while it has an owner.
-  pub readonly frames: Root,
+  frames: Root,
 }
 
 // A range in one address space.
@@ -63,7 +63,39 @@ pub spec fn Mappings.is_at(self, mapping: Mapping, root: Root, page: Int) -> Boo
 }
 
 pub spec fn Mappings.is_in(self, mapping: Mapping, region: Region) -> Bool {
-  @is_live(mapping) and @tables.is_in(@trees.record(mapping).slot, region.root, region.range)
+  @is_within(mapping, region.root, region.range.first, region.range.size)
+}
+
+pub spec fn Mappings.is_within(self, mapping: Mapping, root: Root, first: Int, count: Int) -> Bool {
+  @is_live(mapping)
+    and @holding(mapping).root == root
+    and first <= @holding(mapping).page < first + count
+}
+
+pub spec fn Mappings.is_held(self, root: Root, page: Int) -> Bool {
+  any mapping: Mapping { @is_at(mapping, root, page) }
+}
+
+pub spec fn Mappings.is_full(self, root: Root, first: Int, count: Int) -> Bool {
+  every page in first..first + count { @is_held(root, page) }
+}
+
+pub spec fn Mappings.is_empty(self, root: Root, first: Int, count: Int) -> Bool {
+  every mapping: Mapping { not @is_within(mapping, root, first, count) }
+}
+
+pub spec fn Mappings.has_mark(self, mapping: Mapping, mark: Mark) -> Bool {
+  @tables.has(@trees.record(mapping).slot, mark)
+}
+
+pub spec fn Mappings.is_on(self, mapping: Mapping, frame: Int) -> Bool {
+  @is_live(mapping) and @holding(mapping).frame == frame
+}
+
+pub spec fn Mappings.are_unused(self, first_frame: Int, count: Int) -> Bool {
+  every mapping: Mapping {
+    not (@is_live(mapping) and first_frame <= @holding(mapping).frame < first_frame + count)
+  }
 }
 
 // The mapping is just as it was, or still isn't live.
@@ -121,26 +153,97 @@ pub fn Mappings.remove_space(edit self, root: Root) {
   proof same_pages_are_valid(old self, self)
 }
 
+// Returns the slot of a page that a space has.
+pub fn Mappings.find(self, root: Root, page: Page) -> Slot? {
+  proved require @is_valid() and @is_space(root)
+  claim if result is some(slot) { @is_page(slot) and @is_at(@mapping_in(slot), root, page) }
+  claim every mapping: Mapping {
+    if @is_at(mapping, root, page) { result is some(slot) and @mapping_in(slot) == mapping }
+  }
+
+  proof parts_are_valid(self)
+  @tables.find(root, page)
+}
+
 pub fn Mappings.mapping_at(self, slot: Slot) -> Mapping { Mapping(@tables.entry(slot)) }
 
 pub fn Mappings.frame_at(self, slot: Slot) -> Page {
+  proved require @is_valid() and @is_page(slot)
+  claim result == @holding(@mapping_in(slot)).frame
+
+  proof parts_are_valid(self)
+  proof mapped_pages_are_in_trees(@tables)
+
   @tables.page_of(@trees.frame(@mapping_at(slot)))
 }
 
 pub fn Mappings.first_page(self, region: Region, mark: Mark) -> Page? {
-  @tables.page_of(try @tables.first_marked(region.root, region.range, mark))
+  proved require @is_valid() and @is_space(region.root)
+  claim if result is some(page) {
+    region.range.has(page) and any mapping: Mapping {
+      @is_at(mapping, region.root, page) and @has_mark(mapping, mark)
+    }
+  }
+
+  claim every mapping: Mapping {
+    if @is_in(mapping, region) and (mark == :mapped or @has_mark(mapping, mark)) {
+      result is some(page) and page <= @holding(mapping).page
+    }
+  }
+
+  proof parts_are_valid(self)
+  proof only_mapped_pages_have_marks(@tables)
+  proof mapped_pages_are_in_trees(@tables)
+  slot = try @tables.first_marked(region.root, region.range, mark)
+  prove @is_page(slot) and @is_at(@entry(slot), region.root, @tables.cell(slot).page)
+  @tables.page_of(slot)
+}
+
+pub fn Mappings.first_owned_frame(self, frames: Range) -> Page? {
+  proved require @is_valid()
+  claim if result is some(frame) {
+    frames.has(frame) and any mapping: Mapping { @is_on(mapping, frame) }
+  }
+
+  claim result is not none or @are_unused(frames.first, frames.size)
+
+  proof parts_are_valid(self)
+  proof mapped_pages_are_in_trees(@tables)
+  slot = try @tables.first_marked(@frames, frames, :mapped)
+  prove @has_owner(slot) by { unfold @is_valid() }
+  @tables.page_of(slot)
 }
 
 // Stops at the first gap, so it takes no longer for a huge range with few pages in it.
 pub fn Mappings.first_unmapped(self, region: Region) -> Page? {
-  run = low_bits(run_size(region.range))
-  for first in region.range.first..region.range.end() by table_size {
-    slots = @tables.find(region.root, first) else return first
-    missing = @tables.marked(slots, :mapped, run) ^ run
-    if missing != 0 { return first + missing.trailing_zeros() }
+  proved require @is_valid() and @is_space(region.root)
+  claim if result is some(page) { region.range.has(page) and not @is_held(region.root, page) }
+  claim result is not none or @is_full(region.root, region.range.first, region.range.size)
+
+  proof runs_tile(region.range)
+  for offset in 0..region.range.size by table_size {
+    invariant @is_full(region.root, region.range.first, offset)
+
+    first = region.range.first + offset
+    if @first_gap(region.root, first, run_size(region.range)) is some(page) { return page }
   }
 
   none
+}
+
+fn Mappings.first_gap(self, root: Root, first: Page, run: Int) -> Page? {
+  proved require @is_valid() and @is_space(root) and 1 <= run <= table_size - first % table_size
+  claim if result is some(page) { first <= page < first + run and not @is_held(root, page) }
+  claim result is not none or @is_full(root, first, run)
+
+  slots = @find(root, first) else return first
+  proof parts_are_valid(self)
+  proof run_is_found(self, slots, root, first, run)
+  proof run_as_bits(slots, run)
+  mapped = @tables.marked(slots, :mapped, low_bits(run))
+  proof gap_is_missing_bit(self, slots, root, first, run, mapped)
+  missing = mapped ^ low_bits(run)
+  if missing == 0 { none } else { first + missing.trailing_zeros() }
 }
 
 // Starts a tree for each page of an empty region, on frames that have no owner.
@@ -273,14 +376,55 @@ pub fn Mappings.record_write(edit self, slot: Slot) {
 }
 
 pub fn Mappings.clear_writes(edit self, region: Region) {
+  proved require @is_valid() and @is_space(region.root)
+  claim @is_valid() and @has_same_spaces(old self) and identical(@trees, old @trees)
+  claim every mapping: Mapping {
+    if @is_live(mapping) {
+      was = (old self).holding(mapping)
+      is_told = was.has_borrower_written and not (old self).is_in(mapping, region)
+      @holding(mapping) == Holding { ..was, has_borrower_written: is_told }
+    }
+  }
+
+  proof parts_are_valid(self)
+  prove @flags_are_reported() by { unfold @is_valid() }
   run = run_size(region.range)
+  spec var cleared_to: Int = region.range.first
   while @tables.first_marked(region.root, region.range, :written) is some(slot) {
-    @tables.unmark(slot, :written, low_bits(run - @tables.page_of(slot) % run))
+    invariant @has_same_loans(old self) and @flags_are_reported()
+    invariant cleared_to <= region.range.end() and @has_cleared(old self, region, cleared_to)
+    decreases region.range.end() - cleared_to
+
+    proof only_mapped_pages_have_marks(@tables)
+    proof mapped_pages_are_in_trees(@tables)
+    page = @tables.page_of(slot)
+    proof rest_of_run(region.range, page)
+    proof run_as_bits(slot, run - page % run)
+    prove every other: Slot {
+      if is_in_run(other, slot, run - page % run) {
+        @tables.is_in(other, region.root, region.range)
+      }
+    }
+
+    prove every other: Slot {
+      if @tables.has(other, :mapped)
+          and @tables.cell(other).root == region.root
+          and @tables.cell(other).page == page {
+        other == slot
+      }
+    } by {
+      neighbors_share_a_leaf(@tables, slot, other)
+    }
+
+    @tables.unmark(slot, :written, low_bits(run - page % run))
+    spec cleared_to = page + 1
 
     // The borrowers' next writes have to be reported again. Clearing only their flags would take a
     // walk whose length the borrowers choose.
     @tables.clear_all_flags()
   }
+
+  proof same_loans_are_valid(old self, self)
 }
 
 pub fn Mappings.pin(edit self, mapping: Mapping, pinner: ProofOnly<Pinner>) {
