@@ -9,6 +9,7 @@ pub module
 part vocabulary, proofs/mapdb
 
 must only panic explicitly
+must terminate
 
 import cost
 import idmap { Id, IdMap }
