@@ -1,0 +1,22 @@
+// A story's claim allows it to be refused, so these show that each one can be told to its end.
+
+fn world() -> (MapDb, Space, Space, Space) {
+  var db = MapDb.new()
+  (owner, a, b) = (db.add_space(), db.add_space(), db.add_space())
+  db.supply(owner, Range(0, 4), first_frame: 8)
+  (db, owner, a, b)
+}
+
+test "each story is told to its end on an ordinary database" {
+  var (db, owner, a, b) = world()
+  expect no_borrower_keeps_a_revoked_page(edit db, owner, a, b, page: 0, at: 10, budget: 1)
+  expect a_revocation_spares_other_loans(edit db, owner, a, b, page: 1, at: 11)
+  expect a_write_outlives_its_writer(edit db, owner, a, b, page: 2, at: 12)
+}
+
+test "pages with one loan each take all the work that's allowed" {
+  var (db, owner, a, b) = world()
+  db.lend(owner, Range.page(0), a, at: 0)
+  db.lend(owner, Range.page(1), b, at: 0)
+  expect work_to_revoke(edit db, owner, Range.all(), is_release: false, budget: each(1, 99)) == 6
+}
