@@ -270,6 +270,7 @@ pub fn Trees.next_below(self, top: Mapping, at: Mapping) -> Mapping? {
   next
 }
 
+// Every link is followed through this, so the claims count its calls to limit their work.
 fn Trees.node(self, mapping: Mapping) -> Node {
   proved require @has_node(mapping)
 
