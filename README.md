@@ -61,6 +61,7 @@ pages that starts at a multiple of its size, and there are also `Range.page(n)` 
 Each frame has a tree of mappings, linked in pre-order (core/trees.stet). Each space has a radix page
 table, whose bitmaps lead straight to the pages that are lent or written (core/page_tables.stet). A
 revocation removes the trees' leaves, and any number of them can be paused at once (core/sweeps.stet).
+What makes each of these valid, and the lemmas that show that it stays so, are in core/proofs/.
 
 A revocation takes at most three units of work for each derived mapping, however large its range and
 however many other loans there are. A release takes two more for each of the space's own pages. A
@@ -83,18 +84,43 @@ server, with 4 million pages in each space, or 131,072 lone ones. To repeat them
 | Translate at random, which misses the cache | 350 ns |
 
 ## What's proved, and what's tested
-These are proved, for calls that return:
-- A call that's refused leaves the database as it was. Which calls are refused is only tested.
+**Proved,** for any database, with any revocations paused in it. The claims are on the calls in
+mapdb.stet, in words that vocabulary.stet defines. proved.stet tells the first three again as
+stories, which look only at what the calls return.
+- When a revocation finishes, nothing derived from its range remains, even a loan that was made while
+  it was underway. A release takes the space's own pages too.
+- It takes nothing else. No other call removes a mapping, ends a revocation or changes its range.
+- A write is reported to each of the page's lenders and to nobody else. Each keeps that record until
+  it clears it or loses the page, even after the writer has gone.
+- A frame has at most one owner, and every borrower's lenders still have the page.
+- `supply`, `lend` and `hand_over` map just what they're asked to. `translate`,
+  `has_borrower_written` and `first_written_page` give the right answers.
+- A call is refused exactly when a space is missing, a page is missing or in use, a place is
+  misaligned or being revoked, a frame has an owner, or there's no room. It then changes nothing.
+- `mapping_count()` never passes `max_mappings`.
 - A step reports no more work than its budget, and uses all of it unless it finishes. It lowers
-  `mapping_count()` by no more than the work that it reports, and never allocates memory.
+  `mapping_count()` by no more than that work, and never allocates memory.
+- For each unit of work, a step reads at most 16 nodes of the trees and 112 bitmaps of the page
+  tables, and it reads 10 more bitmaps to see that it has finished. That counts calls of `Trees.node`
+  and `Table.marked`, so it wouldn't see a new loop that went around both.
+- If no other call comes between a revocation's steps, together they take at most three units for
+  each mapping that they remove.
+- Every call ends, and no index or arithmetic fails, but for the limits below.
 - `Range(first, size)` accepts exactly the aligned ranges, and two ranges overlap exactly when they
   share a page.
 
-The rest is only tested, with examples and against a plain model (tests/model.tests), under random
-calls with several revocations underway:
-- When a revocation finishes, no derived mapping remains, including any made while it was underway.
-- It removes nothing else, and keeps to the total work that's given above.
-- A borrower's write is reported to each of its lenders and nobody else, even after it has gone.
-- A frame has one owner, and every borrower's lender still has the page.
+**Only tested,** with examples and against a plain model (tests/model.tests), under random calls with
+several revocations underway:
+- A revocation's total work when other calls come between its steps, and that a release takes just
+  two units for each of the space's own pages.
+- What `loans` lists, and in what order.
+- Which `Refusal` a call fails with, and which page or frame it names.
+- That `mapping_count()` is exact, and that freed nodes and tables are all used again.
+- That a removed space or a finished revocation is never mistaken for a later one.
 
-Indexes and arithmetic that the compiler can't prove safe are checked at run time.
+That unrelated loans don't slow a call down is tested by timing it (test/no_hidden_scans.stet).
+
+**Checked at run time.** The program panics if 2^32 revocations are paused on one mapping, if a space
+starts 2^63 revocations, or after about 2^64 calls of `clear_writes`. Nothing here covers running out
+of memory. `stet add` also lists loops that may not end, because it doesn't read the proofs that they
+do. `stet prove deps` checks those.
