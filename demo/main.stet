@@ -30,8 +30,14 @@ fn main() {
   }
 
   // The driver has lost the page, but its write isn't forgotten.
+  var saves = 0
   while db.first_written_page(pager, Range.all()) is some(page) {
     Console.print("pager has to save its page {page}")
+    saves += 1
+    if saves == 1 {
+      Console.print("during the save, logger writes to frame {db.write(logger, 0)}")
+    }
+
     db.clear_writes(pager, Range.page(page))
   }
 }

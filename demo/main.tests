@@ -1,6 +1,6 @@
 import system { FakeLog, FakeStdout }
 
-test "the logger loses the driver's loan and keeps the pager's" {
+test "the logger loses the driver's loan and keeps the pager's, and no write goes unsaved" {
   var stdout = FakeStdout.new()
   code = with Console = edit stdout, Log = FakeLog.new() { main() }
   expect code == 0
@@ -13,6 +13,8 @@ test "the logger loses the driver's loan and keeps the pager's" {
     "driver's page 9 leads to nothing",
     "logger's page 1 leads to nothing",
     "logger's page 0 leads to frame 4101",
+    "pager has to save its page 5",
+    "during the save, logger writes to frame 4101",
     "pager has to save its page 5",
   ]
 }
