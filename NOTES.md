@@ -9,7 +9,7 @@
 - **Should a borrower be able to prolong a revocation?** The spec expects loans to be made while one
   is underway, so they are allowed, and withdrawn with the rest. Each adds a little work, so a
   borrower that lends faster than the caller takes steps can keep a revocation from finishing.
-- **Is a write reported forever?** The spec has no way to forget one, but a pager has to after it
+- **Is a write reported forever?** The spec has no way to forget one, but a pager has to when it
   saves a page. So a lender may clear its own record, which changes nobody else's.
 
 ## Rules that must always hold

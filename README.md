@@ -53,6 +53,8 @@ pages that starts at a multiple of its size, and there are also `Range.page(n)` 
   Otherwise it fails with a `Refusal`. The other calls' ranges may have gaps.
 - Step each revocation until it has finished. Until then its range takes in no pages and hands none
   over, and borrowers can still use the pages that it hasn't reached.
+- To save a page that's still lent, call `clear_writes` first and then save it, so that a write
+  during the save is reported.
 - A space's record of writes ends when it loses the page. So to retire pages, revoke them, ask about
   writes, and then release them.
 - A database is a plain value, with no lock. Use a `Space` or a `Revocation` only with its own.

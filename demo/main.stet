@@ -32,12 +32,12 @@ fn main() {
   // The driver has lost the page, but its write isn't forgotten.
   var saves = 0
   while db.first_written_page(pager, Range.all()) is some(page) {
+    // Clearing after the save would erase the report of a write that came during it.
+    db.clear_writes(pager, Range.page(page))
     Console.print("pager has to save its page {page}")
     saves += 1
     if saves == 1 {
       Console.print("during the save, logger writes to frame {db.write(logger, 0)}")
     }
-
-    db.clear_writes(pager, Range.page(page))
   }
 }
