@@ -37,7 +37,11 @@ pub fn Range.all() -> Range { Range { first: 0, size: page_count } }
 // Returns the number of the first page after the range.
 pub fn Range.end(self) -> Int { @first + @size }
 
-pub fn Range.has(self, page: Int) -> Bool { @first <= page < @end() }
+pub fn Range.has(self, page: Int) -> Bool {
+  claim result == is_inside(page, self)
+
+  @first <= page < @end()
+}
 
 pub fn Range.overlaps(self, other: Range) -> Bool {
   claim result == any page: Int { is_inside(page, self) and is_inside(page, other) }
