@@ -120,7 +120,8 @@ several revocations underway:
 - That `mapping_count()` is exact, and that freed nodes and tables are all used again.
 - That a removed space or a finished revocation is never mistaken for a later one.
 
-That unrelated loans don't slow a call down is tested by timing it (test/no_hidden_scans.stet).
+That unrelated loans and spaces don't slow a call down, nor other revocations a step, is tested by
+timing each call but `add_space` and `remove_space` (test/no_hidden_scans.stet).
 
 **Checked at run time.** The program panics if 2^32 revocations are paused on one mapping, if a space
 starts 2^63 revocations, or after about 2^64 calls of `clear_writes`. Nothing here covers running out
