@@ -7,8 +7,20 @@
 - **Does "aligned" mean more than whole pages?** Here a range is a power of two of pages, and starts
   at a multiple of its size, as an L4 flexpage does. Each page of it has a mapping of its own.
 - **Should a borrower be able to prolong a revocation?** The spec expects loans to be made while one
-  is underway, so they are allowed, and withdrawn with the rest. Each adds a little work, so a
-  borrower that lends faster than the caller takes steps can keep a revocation from finishing.
+  is underway, so they are allowed, and withdrawn with the rest. So a borrower that makes one loan
+  for each unit of work can keep a revocation from ever finishing, and meanwhile the range's later
+  pages stay with their borrowers. Only `finish`, or stopping that borrower, is sure to end it. The
+  alternative is to refuse loans of a mapping that a revocation has reached.
+- **Should a release report writes?** A space's record ends when it loses the page, so an owner that
+  releases a page that's still lent may never hear of a write that came during the release. It has
+  to revoke first. The alternative is for a release to stop at each written page.
+- **Who finishes a revocation whose space has died?** The caller has to, with its `Revocation`. If it
+  loses that, the range stays closed, the space can't be removed, and the mappings that it's paused
+  on count toward `max_mappings` for good. The alternative is a call that lists or cancels them.
+- **Do calls other than a step have to be short?** The spec asks it only of revocation. A loan into a
+  space takes 0.2 ms if that has 100,000 revocations underway. A write through a million lenders
+  takes 12 ms, and does again whenever any space has cleared a write. An index of the revocations
+  would mend the first, and a limit on how often a page is lent on would mend the second.
 - **Is a write reported forever?** The spec has no way to forget one, but a pager has to when it
   saves a page. So a lender may clear its own record, which changes nobody else's.
 
@@ -18,7 +30,7 @@
 2. A revocation takes nothing else: I keep my own pages, and so does anyone who got the same page
    some other way.
 3. If any borrower wrote to my page, I am told, however far the page had travelled and even after
-   that borrower has gone. If none did, I am not.
+   that borrower has gone, until I clear that or lose the page. If none did, I am not.
 4. No step of a revocation does more work than I allowed, and all of them together do work in
    proportion to the mappings that were derived.
 5. A page has one owner. Anyone else who has it got it from a lender who still has it.

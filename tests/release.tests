@@ -68,3 +68,18 @@ test "a removed space isn't mistaken for the one that takes its place" {
   expect db.start_release(gone, page) fails :no_such_space
   expect db.remove_space(gone) fails :no_such_space
 }
+
+test "a write that comes during a release is lost to its owner, unless that revokes first" {
+  var (db, owner, a, _, _) = world()
+  db.lend(owner, Range(0, 2), a, at: 0)
+  release = db.start_release(owner, Range.page(0))
+  revocation = db.start_revoke(owner, Range.page(1))
+  for page, underway in [release, revocation] {
+    _ = db.step(underway, 1)
+    _ = db.write(a, page)
+    db.finish(underway)
+  }
+
+  expect not db.has_borrower_written(owner, Range.page(0))
+  expect db.has_borrower_written(owner, Range.page(1))
+}
