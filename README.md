@@ -31,6 +31,8 @@ demo/main.stet is a longer example.
 ## The calls
 Pages and frames go by their numbers, from 0 to 2^52 - 1. `Range(first, size)` is a power of two of
 pages that starts at a multiple of its size, and there are also `Range.page(n)` and `Range.all()`.
+A page or a frame outside those numbers panics, as does a budget below 1. So check a number that you
+don't trust with `Page.of(n)`, which returns none if it's out of range.
 
 | Call | What it does |
 |-|-|
@@ -47,7 +49,7 @@ pages that starts at a multiple of its size, and there are also `Range.page(n)` 
 | `has_borrower_written(space, range)` | Says whether any borrower wrote, even one that has gone. `first_written_page` says where. |
 | `clear_writes(space, range)` | Forgets those writes, for this space alone. |
 | `loans(space, page)` | Lists who passed the page to whom, in traversal order. |
-| `mapping_count()` | Counts the mappings, one for each page in each space. |
+| `mapping_count()` | Counts the mappings: one for each page in each space, and any removed ones that a paused revocation is still on. |
 
 - A loan or a hand-over needs every page of its range, and an empty, aligned place to put them.
   Otherwise it fails with a `Refusal`. The other calls' ranges may have gaps.
@@ -69,8 +71,9 @@ A revocation takes at most three units of work for each derived mapping, however
 however many other loans there are. A release takes two more for each of the space's own pages. A
 unit removes at most one mapping, and makes a few walks of at most nine table levels.
 
-The other calls aren't done in steps. Passing pages on takes time for each page, and for each
-revocation that the two spaces have underway. A write may visit each lender of its page.
+The other calls aren't done in steps. Supplying or passing on pages takes time for each page, and for
+each revocation that the receiver has underway, or in a hand-over the giver. A write may visit each
+lender of its page.
 
 A loan takes about 29 bytes a page in a large range, and up to 700 for a lone page. Freed memory is
 reused, but isn't returned until the database is dropped. These times are from one core of a small
@@ -99,7 +102,9 @@ stories, which look only at what the calls return.
   `has_borrower_written` and `first_written_page` give the right answers.
 - A call is refused exactly when a space is missing, a page is missing or in use, a place is
   misaligned or being revoked, a frame has an owner, or there's no room. It then changes nothing.
-- `mapping_count()` never passes `max_mappings`.
+  Room goes by the database's own counts of mappings and page tables, which are only tested, and by
+  the most tables that the call could need. So one `supply` of 2^30 pages is always refused.
+- `mapping_count()` never passes the `max_mappings` that the database was made with.
 - A step reports no more work than its budget, and uses all of it unless it finishes. It lowers
   `mapping_count()` by no more than that work, and never allocates memory.
 - For each unit of work, a step reads at most 16 nodes of the trees and 112 bitmaps of the page
@@ -124,6 +129,6 @@ That unrelated loans and spaces don't slow a call down, nor other revocations a 
 timing each call but `add_space` and `remove_space` (test/no_hidden_scans.stet).
 
 **Checked at run time.** The program panics if 2^32 revocations are paused on one mapping, if a space
-starts 2^63 revocations, or after about 2^64 calls of `clear_writes`. Nothing here covers running out
-of memory. `stet add` also lists loops that may not end, because it doesn't read the proofs that they
-do. `stet prove deps` checks those.
+starts 2^63 revocations, or once `clear_writes` has cleared 2^64 runs of pages. Nothing here covers
+running out of memory. `stet add` also lists loops that may not end, because it doesn't read the
+proofs that they do. `stet prove deps` checks those.
