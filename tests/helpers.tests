@@ -8,6 +8,14 @@ pub fn world() -> (MapDb, Space, Space, Space, Space) {
   (db, owner, a, b, c)
 }
 
+// The same, but the first owns only pages 0 and 1, on frames 100 and 101.
+pub fn small_world() -> (MapDb, Space, Space, Space, Space) {
+  var db = MapDb.new()
+  (owner, a, b, c) = (db.add_space(), db.add_space(), db.add_space(), db.add_space())
+  db.supply(owner, Range(0, 2), first_frame: 100)
+  (db, owner, a, b, c)
+}
+
 pub fn loan(lender: Space, from: Page, borrower: Space, to: Page) -> Loan {
   Loan {
     lender: Holder { space: lender, page: from },
