@@ -6,11 +6,11 @@
   of that page, and the spec wants work in proportion to the derived mappings alone.
 - **Does "aligned" mean more than whole pages?** Here a range is a power of two of pages, and starts
   at a multiple of its size, as an L4 flexpage does. Each page of it has a mapping of its own.
-- **Should a borrower be able to prolong a revocation?** The spec expects loans to be made while one
-  is underway, so they are allowed, and withdrawn with the rest. So a borrower that makes one loan
-  for each unit of work can keep a revocation from ever finishing, and meanwhile the range's later
-  pages stay with their borrowers. Only `finish`, or stopping that borrower, is sure to end it. The
-  alternative is to refuse loans of a mapping that a revocation has reached.
+- **Has a revocation "done with" a page that its revoker then lends again?** Here it has, once it has
+  withdrawn that page's loans and left it. If the revoker lends the page again while other pages are
+  still to do, it's like one that hasn't been begun: borrowers may lend it on until the revocation
+  comes back, and rule 7 counts afresh from then. A borrower can't cause that by itself. The
+  alternative is to refuse such loans until the whole revocation has finished.
 - **Should a release report writes?** A space's record ends when it loses the page, so an owner that
   releases a page that's still lent may never hear of a write that came during the release. It has
   to revoke first. The alternative is for a release to stop at each written page.
@@ -35,6 +35,11 @@
    proportion to the mappings that were derived.
 5. A page has one owner. Anyone else who has it got it from a lender who still has it.
 6. A call that is refused changes nothing.
+7. Once my revocation has begun on a page, nothing that a borrower does can prolong its work on that
+   page. That takes at most three units for each mapping then derived from the page or that I lend
+   later, and two more in a release.
+8. My revocation never stops a loan by someone who didn't get that page through me, unless the loan
+   is into my range.
 
 ## Other rules
 - While a revocation is underway, its range takes in no pages and hands none over, so it neither

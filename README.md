@@ -19,7 +19,7 @@ fn main() {
 
   revocation = db.start_revoke(pager, buffer)
   while not db.step(revocation, budget: 8).is_finished {
-    // Any other calls can go here, even new loans of these pages.
+    // Any other calls can go here. New loans of these pages are withdrawn too, or refused.
   }
 
   Console.print("driver has the page: {db.translate(driver, 9) is not none}")  // false
@@ -54,7 +54,15 @@ don't trust with `Page.of(n)`, which returns none if it's out of range.
 - A loan or a hand-over needs every page of its range, and an empty, aligned place to put them.
   Otherwise it fails with a `Refusal`. The other calls' ranges may have gaps.
 - Step each revocation until it has finished. Until then its range takes in no pages and hands none
-  over, and borrowers can still use the pages that it hasn't reached.
+  over, and borrowers can still use the pages that they haven't lost.
+- A revocation works on one page at a time. From its first unit on a page until it has done with it,
+  a loan from any mapping that was derived from that page is refused with `being_revoked`, unless
+  there's another reason to refuse it. One such page refuses a whole range. The revoker can still
+  lend its own page, and borrowers can still translate, write, hand over, revoke and release.
+- Anyone can lend on the pages that it hasn't begun, and those loans are withdrawn too. So a borrower
+  can still add to the work of each later page, as far as `max_mappings` allows: up to three units
+  for each mapping that the database can hold, and again for each page. Set `max_mappings` if you
+  don't trust your borrowers.
 - To save a page that's still lent, call `clear_writes` first and then save it, so that a write
   during the save is reported.
 - A space's record of writes ends when it loses the page. So to retire pages, revoke them, ask about
@@ -73,7 +81,8 @@ unit removes at most one mapping, and makes a few walks of at most nine table le
 
 The other calls aren't done in steps. Supplying or passing on pages takes time for each page, and for
 each revocation that the receiver has underway, or in a hand-over the giver. A write may visit each
-lender of its page.
+lender of its page. So may a loan, but only while some revocation is paused on a page. Its time is
+then in proportion to its pages plus their lenders, however many pages share those.
 
 A loan takes about 29 bytes a page in a large range, and up to 700 for a lone page. Freed memory is
 reused, but isn't returned until the database is dropped. These times are from one core of a small

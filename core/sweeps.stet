@@ -7,6 +7,8 @@
 //   left, so it can't miss a loan that was made during a pause.
 // - It pins the path that it came down. If others remove those mappings, it still climbs back the
 //   same way, and doesn't have to pay for a second descent.
+//
+// The pins also tell `lend` which trees a sweep is in, so that borrowers can't add to them.
 part proofs/sweeps
 
 import ./mappings { Mappings, Region, marks_tell_of_loans, parts_are_valid }

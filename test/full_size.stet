@@ -13,6 +13,7 @@ fn main() {
   large_ranges()
   widely_shared_page()
   long_chain()
+  loans_during_a_revocation()
   scattered_pages()
 }
 
@@ -90,6 +91,31 @@ fn long_chain() {
   revoke_in_steps("revoke a chain", edit db, db.start_revoke(space, Range.page(0)), million)
   for revocation in paused { verify(db.step(revocation, 2000).is_finished) }
   verify(db.mapping_count() == 1 and db.has_borrower_written(space, Range.page(0)))
+}
+
+// While any revocation is paused on a page, a loan has to look at its own pages' lenders.
+fn loans_during_a_revocation() {
+  var db = MapDb.new()
+  (owner, a, b, c) = (db.add_space(), db.add_space(), db.add_space(), db.add_space())
+  all = Range(0, pages)
+  db.supply(owner, all, first_frame: 0)
+  db.lend(owner, all, a, at: 0)
+  db.lend(owner, Range.page(0), b, at: 0)
+  for page in 0..million - 1 { db.lend(b, Range.page(page), b, at: page + 1) }
+  for page in million..2 * million { db.lend(b, Range.page(million - 1), b, at: page) }
+
+  db.supply(owner, Range.page(pages), first_frame: pages)
+  db.lend(owner, Range.page(pages), a, at: pages)
+  verify(not db.step(db.start_revoke(owner, Range.page(pages)), 1).is_finished)
+  timed("lend during a revocation, a page", pages, () => db.lend(a, all, c, at: 0))
+  timed("lend the end of a chain during one, a lender", million, () => {
+    db.lend(b, Range.page(million - 1), a, at: 2 * pages)
+  })
+
+  // A search of each page's lenders by itself would take about an hour.
+  timed("lend pages that share a million lenders during one, a page", 2 * million, () => {
+    db.lend(b, Range(0, 2 * million), c, at: pages)
+  })
 }
 
 fn scattered_pages() {

@@ -1,6 +1,6 @@
 // Random calls from several spaces, with several revocations underway at once, are made on both the
-// database and the model. Which mappings a step removes is up to the database, so the model checks
-// that choice against the rules and then follows it.
+// database and the model. What a step removes is checked against the rules, and then the model does
+// as much work and has to remove the same.
 import mapdb { MapDb, Page, Progress, Range, Refusal, Revocation, Space }
 import random
 import ./model { Model }
@@ -119,10 +119,12 @@ fn Trial.step(edit self, budget: Int) {
   expect progress.is_finished or progress.work == budget
   expect work + progress.work <= @model.underway[key].work_allowed()
 
-  for holder in removed { _ = @model.holdings.swap_remove(holder) }
+  kept = @model.holdings.size - removed.size
+  @model.work(key, progress.work)
+  expect @model.holdings.size == kept and not removed.any(holder => @model.holdings.has(holder))
   @running[at].work += progress.work
   if progress.is_finished {
-    expect removed.size == doomed.size
+    expect removed.size == doomed.size and @model.underway[key].trail.is_empty()
     _ = @model.underway.swap_remove(key)
     _ = @running.swap_remove(at)
     @finished.push(revocation)

@@ -1,4 +1,4 @@
-import mapdb { Range }
+import mapdb { MapDb, Range }
 import ./helpers { lend_in_a_chain, small_world }
 
 test "a borrower can't hold up a revocation by lending from either end of its chain" {
@@ -67,4 +67,69 @@ test "one page that's being revoked refuses a whole loan" {
   db.lend(a, Range.page(0), b, at: 0)
   db.finish(revocation)
   expect db.translate(b, 0) == 100 and db.mapping_count() == 4
+}
+
+test "a revoker can't lend its page while its own lender's revocation is on it" {
+  var (db, owner, a, b, _) = small_world()
+  db.lend(owner, Range.page(0), a, at: 0)
+  db.lend(a, Range.page(0), b, at: 0)
+  _ = db.step(db.start_revoke(a, Range.page(0)), 1)
+  db.lend(a, Range.page(0), b, at: 1)
+  _ = db.step(db.start_revoke(owner, Range.page(0)), 1)
+  expect db.lend(a, Range.page(0), b, at: 2) fails :being_revoked
+}
+
+test "a page stays closed to borrowers' loans until the last revocation on it has done with it" {
+  var (db, owner, a, b, _) = small_world()
+  db.lend(owner, Range.page(0), a, at: 0)
+  revocations = List.filled_by(2, _ => db.start_revoke(owner, Range.page(0)))
+  for revocation in revocations { _ = db.step(revocation, 1) }
+  db.finish(revocations[0])
+  db.lend(owner, Range.page(0), a, at: 0)
+  expect db.lend(a, Range.page(0), b, at: 0) fails :being_revoked
+  db.finish(revocations[1])
+  db.lend(owner, Range.page(0), a, at: 0)
+  db.lend(a, Range.page(0), b, at: 0)
+}
+
+test "a page that's lent again once a revocation has done with it is like one that it hasn't begun" {
+  var (db, owner, a, b, _) = small_world()
+  db.lend(owner, Range(0, 2), a, at: 0)
+  revocation = db.start_revoke(owner, Range(0, 2))
+  _ = db.step(revocation, 4)
+  expect db.translate(a, 0) is none
+  db.lend(owner, Range.page(0), a, at: 0)
+  db.lend(a, Range.page(0), b, at: 0)
+  db.finish(revocation)
+  expect db.mapping_count() == 2
+}
+
+test "any other reason to refuse a loan comes first" {
+  var db = MapDb.new(max_mappings: 4)
+  (owner, a, gone) = (db.add_space(), db.add_space(), db.add_space())
+  db.remove_space(gone)
+  db.supply(owner, Range(0, 2), first_frame: 100)
+  db.lend(owner, Range(0, 2), a, at: 0)
+  _ = db.step(db.start_revoke(owner, Range(0, 2)), 1)
+  expect db.lend(a, Range(0, 4), a, at: 4) fails :not_mapped(2)
+  expect db.lend(a, Range(0, 2), a, at: 3) fails :misaligned(3)
+  expect db.lend(a, Range(0, 2), gone, at: 0) fails :no_such_space
+  expect db.lend(a, Range(0, 2), a, at: 4) fails :full
+}
+
+test "a loan of pages that share a long line of lenders is refused just if one is being revoked" {
+  var (db, owner, a, b, _) = small_world()
+  db.lend(owner, Range.page(0), a, at: 0)
+  lend_in_a_chain(edit db, a, 127)
+  revoked = each(0, 40, 63, 64, 126)
+  _ = db.step(db.start_revoke(a, Range.page(revoked)), 1)
+  for first in [0, 64] {
+    if revoked < first + 63 {
+      expect db.lend(a, Range(first, 64), b, at: first) fails :being_revoked
+    } else {
+      db.lend(a, Range(first, 64), b, at: first)
+    }
+  }
+
+  expect db.lend(a, Range(0, 128), b, at: 128) fails :being_revoked
 }

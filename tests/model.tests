@@ -13,6 +13,8 @@ pub data Underway {
   released: Set<Int> = Set(),
   // The ids of the range's own holdings, when it started.
   own: Set<Int>,
+  // The ids of the holdings that it has come down through, from the page that it's working on.
+  trail: List<Int> = [],
 }
 
 pub fn Underway.work_allowed(self) -> Int { 3 * @derived.size + 2 * @released.size }
@@ -48,6 +50,12 @@ pub fn Model.lend(edit self, from: Space, range: Range, to: Space, at: Page) -> 
   var reasons = @reasons_not_to_pass(from, range) + @reasons_not_to_receive(to, at, range.size)
   if range.size > @room() { reasons.push(:full) }
   if not reasons.is_empty() { return reasons }
+
+  // This reason is only given when there's no other.
+  begun = Set.of(@underway.filter_map((_, revocation) => revocation.trail.first()))
+  if @within(from, range).any(holding => holding.lenders.any(id => begun.has(id))) {
+    return [:being_revoked]
+  }
 
   for i in 0..range.size {
     source = @get(from, range.first + i) else panic("it was checked")
@@ -100,6 +108,47 @@ pub fn Model.remove_space(edit self, space: Space) -> List<Refusal> {
   if reasons.is_empty() { @removed_spaces.push(space) }
   reasons
 }
+
+// Does this many units of a revocation's work. Which loans are refused depends on the page that
+// it's on, so this has to take pages and loans in the database's order.
+pub fn Model.work(edit self, key: Int, units: Int) {
+  var last_page: Page? = none
+  for _ in 0..units {
+    Underway { space, trail, is_release, .. } = copy @underway[key]
+    at = trail.last() else {
+      // It takes the lowest page that's left, but within a step it finishes a block of 64 first.
+      left = @pages_left(@underway[key])
+      page = left.min_by(page => (last_page.map(last => last / 64) != page / 64, page))
+        else panic("there's no work left")
+      @underway[key].trail.push(@holdings[Holder { space, page }].id)
+      last_page = page
+      continue
+    }
+
+    if @newest_loan(at) is some(loan) {
+      if @newest_loan(loan) is none { @remove(loan) } else { @underway[key].trail.push(loan) }
+    } else {
+      if is_release or trail.size > 1 { @remove(at) }
+      _ = @underway[key].trail.pop()
+    }
+  }
+}
+
+fn Model.pages_left(self, revocation: Underway) -> List<Page> {
+  lent = Set.of(@holdings.filter_map((_, holding) => holding.lenders.last()))
+  @holdings.filter_map((holder, holding) => {
+    is_inside = holder.space == revocation.space and revocation.range.has(holder.page)
+    if is_inside and (revocation.is_release or lent.has(holding.id)) { holder.page } else { none }
+  })
+}
+
+fn Model.newest_loan(self, lender: Int) -> Int? {
+  @holdings
+    .filter_map((_, each) => if each.lenders.last() == lender { each.id } else { none })
+    .max()
+}
+
+fn Model.remove(edit self, id: Int) { @holdings.retain((_, holding) => holding.id != id) }
 
 pub fn Model.has_borrower_written(self, space: Space, page: Page) -> Bool {
   @get(space, page) is some(holding) and @written.has(holding.id)
