@@ -37,3 +37,9 @@ pub fn work_to_finish(edit db: MapDb, revocation: Revocation) -> Int {
     if progress.is_finished { return work }
   }
 }
+
+// Empties a space in steps of one unit and removes it, knowing only its name.
+pub fn retire(edit db: MapDb, space: Space) {
+  _ = work_to_finish(edit db, db.start_release(space, Range.all()))
+  db.remove_space(space)
+}
