@@ -14,9 +14,6 @@
 - **Should a release report writes?** A space's record ends when it loses the page, so an owner that
   releases a page that's still lent may never hear of a write that came during the release. It has
   to revoke first. The alternative is for a release to stop at each written page.
-- **Who finishes a revocation whose space has died?** The caller has to, with its `Revocation`. If it
-  loses that, the range stays closed, the space can't be removed, and the mappings that it's paused
-  on count toward `max_mappings` for good. The alternative is a call that lists or cancels them.
 - **Do calls other than a step have to be short?** The spec asks it only of revocation. A loan into a
   space takes 0.2 ms if that has 100,000 revocations underway. A write through a million lenders
   takes 12 ms, and does again whenever any space has cleared a write. An index of the revocations
@@ -40,11 +37,13 @@
    later, and two more in a release.
 8. My revocation never stops a loan by someone who didn't get that page through me, unless the loan
    is into my range.
+9. Given only a space's name, I can always empty it in short steps, remove it, and free the room that
+   its own revocations held.
 
 ## Other rules
 - While a revocation is underway, its range takes in no pages and hands none over, so it neither
   catches loans that had nothing to do with it nor lets its own escape. A revocation can't be
-  canceled, and one that's abandoned keeps its range closed.
+  canceled, and one that's abandoned keeps its range closed until somebody finishes it.
 - A mapping that's removed from under a paused revocation counts toward `max_mappings` until that
   revocation has moved on.
 - A space may lend or hand pages to itself, or lend them back to their owner. Such a loan is like any

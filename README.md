@@ -44,6 +44,7 @@ don't trust with `Page.of(n)`, which returns none if it's out of range.
 | `start_revoke(space, range)` | Starts to withdraw all that was derived from the range. The space keeps its own pages. |
 | `start_release(space, range)` | The same, and the space gives up its own pages too. |
 | `step(revocation, budget)`, `finish(revocation)` | Does some of that work, or all the rest. |
+| `revocations(space)` | Lists the space's unfinished revocations and releases, oldest first. |
 | `translate(space, page)` | Returns the page's frame, or none. |
 | `write(space, page)` | Records a write, and returns the frame. |
 | `has_borrower_written(space, range)` | Says whether any borrower wrote, even one that has gone. `first_written_page` says where. |
@@ -63,6 +64,8 @@ don't trust with `Page.of(n)`, which returns none if it's out of range.
   can still add to the work of each later page, as far as `max_mappings` allows: up to three units
   for each mapping that the database can hold, and again for each page. Set `max_mappings` if you
   don't trust your borrowers.
+- To get rid of a space that has died, start to release `Range.all()`, step each of its `revocations`
+  until it has finished, and call `remove_space`. That also frees the room that they held.
 - To save a page that's still lent, call `clear_writes` first and then save it, so that a write
   during the save is reported.
 - A space's record of writes ends when it loses the page. So to retire pages, revoke them, ask about
@@ -83,6 +86,7 @@ The other calls aren't done in steps. Supplying or passing on pages takes time f
 each revocation that the receiver has underway, or in a hand-over the giver. A write may visit each
 lender of its page. So may a loan, but only while some revocation is paused on a page. Its time is
 then in proportion to its pages plus their lenders, however many pages share those.
+`revocations` sorts that space's own, and looks at no others.
 
 A loan takes about 29 bytes a page in a large range, and up to 700 for a lone page. Freed memory is
 reused, but isn't returned until the database is dropped. These times are from one core of a small

@@ -14,6 +14,7 @@ fn main() {
   widely_shared_page()
   long_chain()
   loans_during_a_revocation()
+  many_revocations()
   scattered_pages()
 }
 
@@ -115,6 +116,16 @@ fn loans_during_a_revocation() {
   // A search of each page's lenders by itself would take about an hour.
   timed("lend pages that share a million lenders during one, a page", 2 * million, () => {
     db.lend(b, Range(0, 2 * million), c, at: pages)
+  })
+}
+
+fn many_revocations() {
+  var db = MapDb.new()
+  space = db.add_space()
+  started = List.filled_by(million, page => db.start_revoke(space, Range.page(page)))
+  for revocation in started[..million / 2] { db.finish(revocation) }
+  timed("list revocations, a revocation", million / 2, () => {
+    verify(db.revocations(space) == started[million / 2..])
   })
 }
 

@@ -27,6 +27,7 @@ type Call =
   | clear_writes
   | hand_over
   | list_loans
+  | list_revocations
   | release
   | revoke
   | revoke_page_by_page
@@ -109,6 +110,11 @@ fn World.make(edit self, call: Call) {
       @db.hand_over(@lender, Range.page(pages + page), @borrower, at: page)
     }
     :list_loans => for page in 0..pages { verify(@db.loans(@lender, page).size == 1) }
+    :list_revocations => for _ in 0..pages {
+      revocation = @db.start_revoke(@lender, Range.page(spare))
+      verify(@db.revocations(@lender) == [revocation])
+      @db.finish(revocation)
+    }
     :release => for first in [pages, spare] {
       @db.finish(@db.start_release(@borrower, Range(first, pages)))
     }

@@ -144,6 +144,9 @@ fn Trial.step(edit self, budget: Int) {
 
 fn Trial.compare(edit self) {
   for space in @spaces {
+    started = @running.filter(each => @model.underway[each.key].space == space)
+    expect @db.revocations(space)
+      == started.sorted_by(each => each.key).map(each => each.revocation)
     for window in windows {
       for page in window..window + (1 << @window_order) {
         expect @db.translate(space, page) == @model.get(space, page)?.frame

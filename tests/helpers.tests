@@ -40,6 +40,7 @@ pub fn work_to_finish(edit db: MapDb, revocation: Revocation) -> Int {
 
 // Empties a space in steps of one unit and removes it, knowing only its name.
 pub fn retire(edit db: MapDb, space: Space) {
-  _ = work_to_finish(edit db, db.start_release(space, Range.all()))
+  _ = db.start_release(space, Range.all())
+  for revocation in db.revocations(space) { _ = work_to_finish(edit db, revocation) }
   db.remove_space(space)
 }
