@@ -1,25 +1,11 @@
 # Notes
 
 ## Open questions about the spec
-- **Does "stored in traversal order" mean one array for each tree?** Here it means a list that is
-  linked in pre-order. With an array, closing the gap after a loan would move the unrelated loans
-  of that page, and the spec wants work in proportion to the derived mappings alone.
-- **Does "aligned" mean more than whole pages?** Here a range is a power of two of pages, and starts
-  at a multiple of its size, as an L4 flexpage does. Each page of it has a mapping of its own.
 - **Has a revocation "done with" a page that its revoker then lends again?** Here it has, once it has
   withdrawn that page's loans and left it. If the revoker lends the page again while other pages are
   still to do, it's like one that hasn't been begun: borrowers may lend it on until the revocation
   comes back, and rule 7 counts afresh from then. A borrower can't cause that by itself. The
   alternative is to refuse such loans until the whole revocation has finished.
-- **Should a release report writes?** A space's record ends when it loses the page, so an owner that
-  releases a page that's still lent may never hear of a write that came during the release. It has
-  to revoke first. The alternative is for a release to stop at each written page.
-- **Do calls other than a step have to be short?** The spec asks it only of revocation. A loan into a
-  space takes 0.2 ms if that has 100,000 revocations underway. A write through a million lenders
-  takes 12 ms, and does again whenever any space has cleared a write. An index of the revocations
-  would mend the first, and a limit on how often a page is lent on would mend the second.
-- **Is a write reported forever?** The spec has no way to forget one, but a pager has to when it
-  saves a page. So a lender may clear its own record, which changes nobody else's.
 
 ## Rules that must always hold
 1. When my revocation finishes, nobody has those pages through me, even by a loan that was made
@@ -45,7 +31,9 @@
   catches loans that had nothing to do with it nor lets its own escape. A revocation can't be
   canceled, and one that's abandoned keeps its range closed until somebody finishes it.
 - A mapping that's removed from under a paused revocation counts toward `max_mappings` until that
-  revocation has moved on.
+  revocation has moved on. So it can leave anyone's loan refused as `full`, which rule 8 doesn't
+  cover. Stepping the revocation frees that room.
+- Only a step has to be short. Other calls may take as long as README.md says.
 - A space may lend or hand pages to itself, or lend them back to their owner. Such a loan is like any
   other, so a write through it counts as a borrower's.
 - A space's own write isn't reported to itself, nor to whoever it hands the page to.

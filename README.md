@@ -68,8 +68,8 @@ don't trust with `Page.of(n)`, which returns none if it's out of range.
   until it has finished, and call `remove_space`. That also frees the room that they held.
 - To save a page that's still lent, call `clear_writes` first and then save it, so that a write
   during the save is reported.
-- A space's record of writes ends when it loses the page. So to retire pages, revoke them, ask about
-  writes, and then release them.
+- A space's record of writes ends when it loses the page, and a release doesn't report them. So to
+  retire pages, revoke them, ask about writes, and then release them.
 - A database is a plain value, with no lock. Use a `Space` or a `Revocation` only with its own.
 
 ## How it works, and what it costs
@@ -79,8 +79,9 @@ revocation removes the trees' leaves, and any number of them can be paused at on
 What makes each of these valid, and the lemmas that show that it stays so, are in core/proofs/.
 
 A revocation takes at most three units of work for each derived mapping, however large its range and
-however many other loans there are. A release takes two more for each of the space's own pages. A
-unit removes at most one mapping, and makes a few walks of at most nine table levels.
+however many other loans there are. A release takes two more for each of the space's own pages. Once
+it has begun on a page, only the mappings that were derived by then count, and any that the revoker
+lends later. A unit removes at most one mapping, and makes a few walks of at most nine table levels.
 
 The other calls aren't done in steps. Supplying or passing on pages takes time for each page, and for
 each revocation that the receiver has underway, or in a hand-over the giver. A write may visit each
@@ -108,15 +109,21 @@ stories, which look only at what the calls return.
 - When a revocation finishes, nothing derived from its range remains, even a loan that was made while
   it was underway. A release takes the space's own pages too.
 - It takes nothing else. No other call removes a mapping, ends a revocation or changes its range.
+- While a revocation is on a page, no call derives a new mapping from that page, but for a loan of
+  the revoker's own. It stays on the page until nothing that was derived from it remains.
+- A revocation never stops a loan by someone who didn't get the pages through its range, unless the
+  loan is into that range or there's no room.
+- `revocations` lists exactly the space's unfinished revocations, once each and oldest first.
 - A write is reported to each of the page's lenders and to nobody else. Each keeps that record until
   it clears it or loses the page, even after the writer has gone.
 - A frame has at most one owner, and every borrower's lenders still have the page.
 - `supply`, `lend` and `hand_over` map just what they're asked to. `translate`,
   `has_borrower_written` and `first_written_page` give the right answers.
 - A call is refused exactly when a space is missing, a page is missing or in use, a place is
-  misaligned or being revoked, a frame has an owner, or there's no room. It then changes nothing.
-  Room goes by the database's own counts of mappings and page tables, which are only tested, and by
-  the most tables that the call could need. So one `supply` of 2^30 pages is always refused.
+  misaligned or being revoked, a page to be lent came through one that a revocation is on, a frame
+  has an owner, or there's no room. It then changes nothing. Room goes by the database's own counts
+  of mappings and page tables, which are only tested, and by the most tables that the call could
+  need. So one `supply` of 2^30 pages is always refused.
 - `mapping_count()` never passes the `max_mappings` that the database was made with.
 - A step reports no more work than its budget, and uses all of it unless it finishes. It lowers
   `mapping_count()` by no more than that work, and never allocates memory.
@@ -132,14 +139,18 @@ stories, which look only at what the calls return.
 **Only tested,** with examples and against a plain model (tests/model.tests), under random calls with
 several revocations underway:
 - A revocation's total work when other calls come between its steps, and that a release takes just
-  two units for each of the space's own pages.
+  two units for each of the space's own pages. tests/hostile_borrower.tests holds it to its limit
+  for a page that it has begun, whatever a borrower does.
+- That a revocation is on a page from its first unit of work there, and at which unit it leaves.
+- That a space's name is enough to empty it in short steps, remove it and get its room back.
 - What `loans` lists, and in what order.
 - Which `Refusal` a call fails with, and which page or frame it names.
 - That `mapping_count()` is exact, and that freed nodes and tables are all used again.
 - That a removed space or a finished revocation is never mistaken for a later one.
 
 That unrelated loans and spaces don't slow a call down, nor other revocations a step, is tested by
-timing each call but `add_space` and `remove_space` (test/no_hidden_scans.stet).
+timing each call but `add_space` and `remove_space` (test/no_hidden_scans.stet). A loan's search of
+its lenders is run on chains of a million (test/full_size.stet).
 
 **Checked at run time.** The program panics if 2^32 revocations are paused on one mapping, if a space
 starts 2^63 revocations, or once `clear_writes` has cleared 2^64 runs of pages. Nothing here covers
