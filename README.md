@@ -61,9 +61,8 @@ don't trust with `Page.of(n)`, which returns none if it's out of range.
   there's another reason to refuse it. One such page refuses a whole range. The revoker can still
   lend its own page, and borrowers can still translate, write, hand over, revoke and release.
 - Anyone can lend on the pages that it hasn't begun, and those loans are withdrawn too. So a borrower
-  can still add to the work of each later page, as far as `max_mappings` allows: up to three units
-  for each mapping that the database can hold, and again for each page. Set `max_mappings` if you
-  don't trust your borrowers.
+  can still add to the work of each later page, as far as `max_mappings` allows. Each page can then
+  take up to three times `max_mappings` units. Set that limit if you don't trust your borrowers.
 - To get rid of a space that has died, start to release `Range.all()`, step each of its `revocations`
   until it has finished, and call `remove_space`. That also frees the room that they held.
 - To save a page that's still lent, call `clear_writes` first and then save it, so that a write
