@@ -1,0 +1,46 @@
+// Which mappings are writable.
+//
+// Each mapping has a stamp, and a loan starts with its lender's. A loan whose stamp is lower than
+// its lender's is *barred*. That makes it read-only, along with all that was derived from it.
+//
+// Stamps would add a quarter to a loan's memory, so they aren't stored until one is needed.
+part of trees
+
+// This is lower than any writable mapping's stamp.
+const read_only_stamp = -1
+
+pub spec fn Trees.is_writable(self, mapping: Mapping) -> Bool { @record(mapping).is_writable }
+
+// Only the first call does anything, and it takes time for each node.
+pub fn Trees.start_stamping(edit self) {
+  proved require @is_valid()
+  claim @is_valid() and @has_stamps and @in_use == old @in_use and @has_same_pins(old self)
+  claim every mapping: Mapping { @record(mapping) == (old self).record(mapping) }
+  claim @live_count() == (old self).live_count()
+
+  if @has_stamps { return }
+  @stamps = List.filled(@nodes.size, 0)
+  @has_stamps = true
+}
+
+// A mapping is writable unless it or one of its lenders is barred.
+pub fn Trees.is_barred(self, mapping: Mapping) -> Bool {
+  spec parent = @record(mapping).parent
+  proved require @is_valid() and @is_live(mapping)
+  claim @is_writable(mapping) == (not result and (parent == no_mapping or @is_writable(parent)))
+
+  @has_stamps and @parent(mapping) is some(lender) and @stamps[u32(mapping)] < @stamps[u32(lender)]
+}
+
+// Makes a loan that has no children read-only.
+pub fn Trees.bar(edit self, leaf: Mapping) {
+  proved require @is_valid() and @is_live(leaf) and @record(leaf).parent != no_mapping
+  proved require every other: Mapping { not @is_derived(other, leaf) }
+  claim @is_valid() and @has_stamps and @in_use == old @in_use
+  claim @record(leaf) == Record { ..(old self).record(leaf), is_writable: false }
+  claim @differs_only_at(old self, leaf) and @has_same_pins(old self)
+
+  @start_stamping()
+  @stamps[u32(leaf)] = read_only_stamp
+  @writable = proof_only(@writable.without(leaf))
+}
