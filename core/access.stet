@@ -1,7 +1,9 @@
 // Which mappings are writable.
 //
 // Each mapping has a stamp, and a loan starts with its lender's. A loan whose stamp is lower than
-// its lender's is *barred*. That makes it read-only, along with all that was derived from it.
+// its lender's is *barred*. That makes it read-only, along with all that was derived from it. So
+// raising one mapping's stamp bars all its loans so far, and leaves it free to make writable ones.
+// A walk over those loans would lose its place whenever a borrower released the one that it was on.
 //
 // Stamps would add a quarter to a loan's memory, so they aren't stored until one is needed.
 part of trees
@@ -43,4 +45,25 @@ pub fn Trees.bar(edit self, leaf: Mapping) {
   @start_stamping()
   @stamps[u32(leaf)] = read_only_stamp
   @writable = proof_only(@writable.without(leaf))
+}
+
+// Makes all that has been derived from a mapping read-only, without visiting any of it.
+pub fn Trees.bar_loans(edit self, top: Mapping) {
+  proved require @is_valid() and @is_live(top) and @has_stamps
+  claim @is_valid() and @in_use == old @in_use and @has_same_pins(old self)
+  claim @live_count() == (old self).live_count() and @has_barred_loans(old self, top)
+
+  // Its loans are already read-only, and raising its stamp would let it write again.
+  if @is_barred(top) { return }
+  @highest_stamp += 1
+  @stamps[u32(top)] = @highest_stamp
+  @writable = proof_only(@writable.filter(mapping => not (old self).is_derived(mapping, top)))
+}
+
+pub spec fn Trees.has_barred_loans(self, before: Trees, top: Mapping) -> Bool {
+  every mapping: Mapping {
+    was = before.record(mapping)
+    @record(mapping)
+      == Record { ..was, is_writable: was.is_writable and not before.is_derived(mapping, top) }
+  }
 }

@@ -522,6 +522,26 @@ pub fn Mappings.make_read_only(edit self, root: Root, first: Page, count: Int) {
   }
 }
 
+// This may allocate memory, so that `protect` doesn't have to.
+pub fn Mappings.prepare_to_protect(edit self) {
+  proved require @is_valid()
+  claim @is_valid() and @trees.has_stamps and @trees.in_use == old @trees.in_use
+  claim @differs_only_in_pins(old self) and @trees.has_same_pins(old @trees)
+
+  @trees.start_stamping()
+}
+
+// Makes all that has been derived from a mapping read-only.
+pub fn Mappings.protect(edit self, top: Mapping) {
+  proved require @is_valid() and @is_live(top) and @trees.has_stamps
+  claim @is_valid() and @trees.has_barred_loans(old @trees, top)
+
+  @trees.bar_loans(top)
+
+  // Otherwise a borrower that has already written wouldn't look at its lenders again.
+  @tables.clear_all_flags()
+}
+
 // Moves each mapping of a full region to an empty one. It keeps its marks and its place in its
 // tree.
 pub fn Mappings.move(edit self, from: Region, to: Region) {
