@@ -1,10 +1,10 @@
 // Random calls from several spaces, with several revocations underway at once, are made on both the
-// database and the model. What a step removes is checked against the rules, and then the model does
-// as much work and has to remove the same.
+// database and the model. What a step takes away is checked against the rules, and then the model
+// does as much work and has to take the same.
 import mapdb { MapDb, Page, Progress, Range, Refusal, Revocation, Space }
 import random
 import ./helpers { retire }
-import ./model { Model }
+import ./model { Kind, Model }
 
 // Each space uses a window of pages at each of these places.
 const windows: List<Page> = [0, 1 << 12, (1 << 52) - 256]
@@ -15,6 +15,8 @@ type Trial {
   rng: random.Rng,
   // A window has 2^window_order pages.
   window_order: Int,
+  // Whether it makes read-only loans and protections too.
+  limits_access: Bool,
   db: MapDb,
   model: Model,
   spaces: List<Space>,
@@ -41,7 +43,8 @@ fn run_trial(seed: u32, window_order: Int, turns: Int, max_mappings: Int = 0xfff
   var db = MapDb.new(max_mappings)
   spaces = List.filled_by(3, _ => db.add_space())
   model = Model { max_mappings }
-  var trial = Trial { rng: random.new(u64(seed)), window_order, db, model, spaces }
+  limits_access = each(false, true)
+  var trial = Trial { rng: random.new(u64(seed)), window_order, limits_access, db, model, spaces }
   for turn in 0..turns {
     trial.act(turn)
     trial.compare()
@@ -61,14 +64,18 @@ fn expect_to_retire(take db: MapDb, spaces: [Space]) {
 fn Trial.act(edit self, turn: Int) {
   (space, range) = @pick_range()
   (other, at) = (@pick_space(), @pick_start(range.size))
-  match if @model.holdings.is_empty() { 0 } else { @rng.below(19) } {
+  match if @model.holdings.is_empty() {
+    0
+  } else {
+    @rng.below(if @limits_access { 21 } else { 19 })
+  } {
     0 => expect_same(@model.supply(space, range, at), () => @db.supply(space, range, at))
     1..=6 => {
-      read_only = @rng.below(8) == 0
+      read_only = @limits_access and @rng.below(8) == 0
       reasons = @model.lend(space, range, other, at, read_only)
       expect_same(reasons, () => @db.lend(space, range, other, at, read_only))
     }
-    7 => @start(turn, space, if @rng.below(8) == 0 { Range.all() } else { range })
+    7 => @start(turn, space, range, if @rng.below(3) == 0 { :release } else { :revoke })
     8 | 9 => {
       reasons = @model.hand_over(space, range, other, at)
       expect_same(reasons, () => @db.hand_over(space, range, other, at))
@@ -79,6 +86,7 @@ fn Trial.act(edit self, turn: Int) {
     }
     13 => expect_same(@model.clear_writes(space, range), () => @db.clear_writes(space, range))
     14 => @replace_if_unused(other)
+    19 => @start(turn, space, range, :protect)
     else => @step(budget: 1 + @rng.below(1 << @window_order))
   }
 }
@@ -92,13 +100,13 @@ fn expect_same(reasons: [Refusal], request: fn() fails Refusal) {
   expect reasons.is_empty()
 }
 
-fn Trial.start(edit self, key: Int, space: Space, range: Range) {
-  is_release = @rng.below(3) == 0
-  expect_same(@model.start(key, space, range, is_release), () => {
-    revocation = if is_release {
-      @db.start_release(space, range)
-    } else {
-      @db.start_revoke(space, range)
+fn Trial.start(edit self, key: Int, space: Space, picked: Range, kind: Kind) {
+  range = if @rng.below(8) == 0 { Range.all() } else { picked }
+  expect_same(@model.start(key, space, range, kind), () => {
+    revocation = match kind {
+      :revoke => @db.start_revoke(space, range)
+      :release => @db.start_release(space, range)
+      :protect => @db.start_protect(space, range)
     }
 
     @running.push(Running { revocation, key })
@@ -123,12 +131,22 @@ fn Trial.step(edit self, budget: Int) {
   at = @rng.below(@running.size)
   Running { revocation, key, work } = @running[at]
   doomed = @model.doomed(@model.underway[key])
+  unprotected = @model.unprotected(@model.underway[key])
   progress = @db.step(revocation, budget)
   removed = @model.holdings.keys().filter(each => @db.translate(each.space, each.page) is none)
   for holder in removed { expect doomed.has(@model.holdings[holder].id) }
   expect removed.size <= progress.work <= budget
   expect progress.is_finished or progress.work == budget
   expect work + progress.work <= @model.underway[key].work_allowed()
+
+  for holder, holding in @model.holdings {
+    can_write = @db.can_write(holder.space, holder.page)
+    if unprotected.has(holding.id) {
+      expect not (can_write and progress.is_finished)
+    } else {
+      expect can_write == (holding.is_writable and not removed.has(holder))
+    }
+  }
 
   kept = @model.holdings.size - removed.size
   @model.work(key, progress.work)
@@ -173,6 +191,12 @@ fn Trial.compare(edit self) {
 
   holders = Map.of_pairs(@model.holdings.map((holder, holding) => (holding.id, holder)))
   for _, holding in @model.holdings { expect holding.lenders.all(id => holders.has(id)) }
+  for holder, holding in @model.holdings {
+    if @db.can_write(holder.space, holder.page) {
+      expect holding.lenders.all(id => @db.can_write(holders[id].space, holders[id].page))
+    }
+  }
+
   expect @db.mapping_count() == holders.size + @model.lingering <= @model.max_mappings
 
   top = @rng.choice(@model.holdings.keys()) else return

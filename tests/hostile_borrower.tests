@@ -38,15 +38,44 @@ test "nothing that a borrower does prolongs the work on a page" (seed: u32, is_r
   for at in 0..=borrower.last_page { expect db.translate(space, at) is none }
 }
 
+test "nothing that a borrower does prolongs a protection, or keeps a page writable" (seed: u32) {
+  var (db, owner, space, _, _) = small_world()
+  var borrower = Borrower { space, rng: random.new(u64(seed)) }
+  page = Range.page(0)
+  db.lend(owner, page, space, at: 0)
+  for _ in 0..seed % 32 { borrower.act(edit db) }
+
+  var work_left = 4 * db.loans(owner, 0).size
+  protection = db.start_protect(owner, page)
+  loop {
+    progress = db.step(protection, budget: 1)
+    work_left -= progress.work
+    expect work_left >= 0
+    if progress.is_finished { break }
+    db.lend(owner, page, space, at: borrower.new_page())
+    for _ in 0..borrower.rng.below(16) { borrower.act(edit db) }
+  }
+
+  for _ in 0..32 {
+    for at in 0..=borrower.last_page { expect not db.can_write(space, at) }
+    borrower.act(edit db)
+  }
+}
+
 fn Borrower.act(edit self, edit db: MapDb) {
   held = List.filled_by(@last_page + 1, i => i).filter(at => db.translate(@space, at) is not none)
   page = Range.page(@rng.choice(held) else return)
-  match @rng.below(12) {
+  match @rng.below(13) {
     0..=5 => db.lend(@space, page, @space, at: @new_page()) catch :being_revoked {}
     6 => db.hand_over(@space, page, @space, at: @new_page()) catch :being_revoked {}
-    7 => _ = db.write(@space, page.first)
+    7 => if not db.can_write(@space, page.first) {
+      expect db.write(@space, page.first) fails :read_only(_)
+    } else {
+      _ = db.write(@space, page.first)
+    }
     8 => @started.push(db.start_revoke(@space, page))
     9 => @started.push(db.start_release(@space, page))
+    10 => @started.push(db.start_protect(@space, page))
     else => if @rng.choice(@started) is some(own) { _ = db.step(own, 1 + @rng.below(4)) }
   }
 }
