@@ -26,6 +26,8 @@ type Call =
   | ask
   | clear_writes
   | hand_over
+  | protect
+  | can_write
   | list_loans
   | list_revocations
   | release
@@ -108,6 +110,14 @@ fn World.make(edit self, call: Call) {
     :clear_writes => for page in 0..pages { @db.clear_writes(@lender, Range.page(page)) }
     :hand_over => for page in 0..pages {
       @db.hand_over(@lender, Range.page(pages + page), @borrower, at: page)
+    }
+    :protect => for page in 0..pages {
+      for space in [@lender, @revoker] {
+        verify(@db.step(@db.start_protect(space, Range.page(page)), budget: 2).is_finished)
+      }
+    }
+    :can_write => for page in 0..pages {
+      verify(@db.can_write(@lender, page) and not @db.can_write(@borrower, page))
     }
     :list_loans => for page in 0..pages { verify(@db.loans(@lender, page).size == 1) }
     :list_revocations => for _ in 0..pages {
