@@ -13,6 +13,12 @@ const read_only_stamp = -1
 
 pub spec fn Trees.is_writable(self, mapping: Mapping) -> Bool { @record(mapping).is_writable }
 
+pub spec fn Trees.has_same_shape(self, before: Trees) -> Bool {
+  every mapping: Mapping {
+    @record(mapping) == Record { ..before.record(mapping), is_writable: @is_writable(mapping) }
+  }
+}
+
 // Only the first call does anything, and it takes time for each node.
 pub fn Trees.start_stamping(edit self) {
   proved require @is_valid()
@@ -52,6 +58,8 @@ pub fn Trees.bar_loans(edit self, top: Mapping) {
   proved require @is_valid() and @is_live(top) and @has_stamps
   claim @is_valid() and @in_use == old @in_use and @has_same_pins(old self)
   claim @live_count() == (old self).live_count() and @has_barred_loans(old self, top)
+
+  proof writers_have_writable_lenders(self)
 
   // Its loans are already read-only, and raising its stamp would let it write again.
   if @is_barred(top) { return }

@@ -55,6 +55,20 @@ pub fn Range.overlaps(self, other: Range) -> Bool {
   @first < other.end() and other.first < @end()
 }
 
+// Returns the pages that two ranges share. They're aligned, so that's all of the smaller or
+// nothing.
+pub fn intersection(a: Range, b: Range) -> Range? {
+  claim if result is some(both) {
+    both.first == max(a.first, b.first) and both.end() == min(a.end(), b.end())
+  } else {
+    a.end() <= b.first or b.end() <= a.first
+  }
+
+  proof starts_inside(a, b)
+  proof starts_inside(b, a)
+  if not a.overlaps(b) { none } else if a.size < b.size { a } else { b }
+}
+
 spec fn is_inside(page: Int, range: Range) -> Bool { 0 <= page - range.first < range.size }
 
 spec fn is_aligned(first: Int, size: Int) -> Bool {
@@ -75,4 +89,21 @@ pub proof fn can_move(range: Range, first: Page) {
   prove every order in 0..53 {
     if first % (1 << order) == 0 { first + (1 << order) <= page_count }
   }
+}
+
+// An aligned range that starts partway through another lies inside it.
+pub proof fn starts_inside(outer: Range, inner: Range) {
+  claim if outer.first < inner.first < outer.end() { inner.end() <= outer.end() }
+
+  aligned_by_bits(outer)
+  aligned_by_bits(inner)
+  masks_nest(u64(outer.first), u64(outer.size), u64(inner.first), u64(inner.size))
+}
+
+proof fn masks_nest(first: u64, size: u64, inner_first: u64, inner_size: u64) {
+  require 1 <= size <= page_count and 1 <= inner_size <= page_count
+  require first < page_count and inner_first < page_count
+  require (size & (size - 1)) == 0 and (first & (size - 1)) == 0
+  require (inner_size & (inner_size - 1)) == 0 and (inner_first & (inner_size - 1)) == 0
+  claim if first < inner_first < first + size { inner_first + inner_size <= first + size } by bits
 }
