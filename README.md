@@ -1,7 +1,7 @@
 # mapdb
 A mapping database for simulated address spaces, as in an L4 kernel. It records who passed each page
-to whom, so that an owner can withdraw the page from every address space that it has reached, in
-steps as short as it likes.
+to whom, so that an owner can withdraw the page from every address space that it has reached, or
+just take back the right to write it, in steps as short as it likes.
 
 Add it to a program with `stet add PATH/TO/THIS/FOLDER kernel/mapdb`.
 
@@ -28,6 +28,28 @@ fn main() {
 ```
 demo/main.stet is a longer example.
 
+## Saving pages that stay lent
+Protect them, ask about writes, save and clear. The borrowers can go on reading, and none of them can
+change a page while it's being saved.
+
+```stet
+import kernel/mapdb { Frame, MapDb, Range, Space }
+
+fn save_written_pages(edit db: MapDb, pager: Space, range: Range, save: fn(Frame)) {
+  protection = db.start_protect(pager, range)
+  while not db.step(protection, budget: 8).is_finished {
+    // Borrowers can still write the pages that it hasn't done. Those writes are reported.
+  }
+
+  while db.first_written_page(pager, range) is some(page) {
+    save(db.translate(pager, page) else panic("a written page is mapped"))
+    db.clear_writes(pager, Range.page(page))
+  }
+}
+```
+Make no writable loan of a page between saving and clearing it. A read-only mapping never becomes
+writable, so to let a borrower write again, lend it the page afresh.
+
 ## The calls
 Pages and frames go by their numbers, from 0 to 2^52 - 1. `Range(first, size)` is a power of two of
 pages that starts at a multiple of its size, and there are also `Range.page(n)` and `Range.all()`.
@@ -38,18 +60,20 @@ don't trust with `Page.of(n)`, which returns none if it's out of range.
 |-|-|
 | `MapDb.new(max_mappings)` | Makes a database. The limit is optional, and is at most 2^32 - 1. |
 | `add_space()`, `remove_space(space)` | Adds an address space, or removes an empty one. |
-| `supply(owner, range, first_frame)` | Makes a space the owner of frames that had none. |
-| `lend(lender, range, borrower, at)` | Shares pages, which the lender keeps. |
-| `hand_over(giver, range, receiver, at)` | Moves pages. The receiver takes the giver's place, with its lender, its borrowers and its record of their writes. |
+| `supply(owner, range, first_frame)` | Makes a space the owner of frames that had none. Its pages are writable. |
+| `lend(lender, range, borrower, at, read_only)` | Shares pages, which the lender keeps. Each gets the lender's access to it, unless you pass `read_only: true`. |
+| `hand_over(giver, range, receiver, at)` | Moves pages. The receiver takes the giver's place, with its access, its lender, its borrowers and its record of their writes. |
 | `start_revoke(space, range)` | Starts to withdraw all that was derived from the range. The space keeps its own pages. |
 | `start_release(space, range)` | The same, and the space gives up its own pages too. |
+| `start_protect(space, range)` | Starts a third kind of revocation, which makes all that was derived from the range read-only. It removes nothing, and keeps every record of writes. |
 | `step(revocation, budget)`, `finish(revocation)` | Does some of that work, or all the rest. |
-| `revocations(space)` | Lists the space's unfinished revocations and releases, oldest first. |
+| `revocations(space)` | Lists the space's unfinished revocations, releases and protections, oldest first. |
 | `translate(space, page)` | Returns the page's frame, or none. |
-| `write(space, page)` | Records a write, and returns the frame. |
+| `write(space, page)` | Records a write, and returns the frame. On a read-only page it fails with `read_only(page)`, and records nothing. |
+| `can_write(space, page)` | Says whether the space has the page and may write it. It records nothing. |
 | `has_borrower_written(space, range)` | Says whether any borrower wrote, even one that has gone. `first_written_page` says where. |
 | `clear_writes(space, range)` | Forgets those writes, for this space alone. |
-| `loans(space, page)` | Lists who passed the page to whom, in traversal order. |
+| `loans(space, page)` | Lists who passed the page to whom, in traversal order, and whether each loan `is_writable`. |
 | `mapping_count()` | Counts the mappings: one for each page in each space, and any removed ones that a paused revocation is still on. |
 
 - A loan or a hand-over needs every page of its range, and an empty, aligned place to put them.
@@ -59,14 +83,19 @@ don't trust with `Page.of(n)`, which returns none if it's out of range.
 - A revocation works on one page at a time. From its first unit on a page until it has done with it,
   a loan from any mapping that was derived from that page is refused with `being_revoked`, unless
   there's another reason to refuse it. One such page refuses a whole range. The revoker can still
-  lend its own page, and borrowers can still translate, write, hand over, revoke and release.
+  lend its own page, and borrowers can still translate, write, hand over, revoke, release and
+  protect.
 - Anyone can lend on the pages that it hasn't begun, and those loans are withdrawn too. So a borrower
   can still add to the work of each later page, as far as `max_mappings` allows. Each page can then
   take up to three times `max_mappings` units. Set that limit if you don't trust your borrowers.
+- A protection takes its range's lent pages lowest first, and borrowers can write each one until it
+  has done with that page. Their loans of the other pages end up read-only too, and add nothing to
+  its work. Until it has finished, the space's new loans from the range are read-only at once. The
+  space keeps its own access, except to a page that's itself derived from the range.
 - To get rid of a space that has died, start to release `Range.all()`, step each of its `revocations`
   until it has finished, and call `remove_space`. That also frees the room that they held.
-- To save a page that's still lent, call `clear_writes` first and then save it, so that a write
-  during the save is reported.
+- To save a page that borrowers can still write, call `clear_writes` first and then save it, so that
+  a write during the save is reported.
 - A space's record of writes ends when it loses the page, and a release doesn't report them. So to
   retire pages, revoke them, ask about writes, and then release them.
 - A database is a plain value, with no lock. Use a `Space` or a `Revocation` only with its own.
@@ -75,18 +104,26 @@ don't trust with `Page.of(n)`, which returns none if it's out of range.
 Each frame has a tree of mappings, linked in pre-order (core/trees.stet). Each space has a radix page
 table, whose bitmaps lead straight to the pages that are lent or written (core/page_tables.stet). A
 revocation removes the trees' leaves, and any number of them can be paused at once (core/sweeps.stet).
+A protection changes one stamp on each page (core/protections.stet), and a mapping's access is worked
+out from its own stamp and its lenders' (core/access.stet).
 What makes each of these valid, and the lemmas that show that it stays so, are in core/proofs/.
 
 A revocation takes at most three units of work for each derived mapping, however large its range and
 however many other loans there are. A release takes two more for each of the space's own pages. Once
 it has begun on a page, only the mappings that were derived by then count, and any that the revoker
 lends later. A unit removes at most one mapping, and makes a few walks of at most nine table levels.
+A protection takes two units for each page that's lent, however many mappings were derived from it.
 
 The other calls aren't done in steps. Supplying or passing on pages takes time for each page, and for
 each revocation that the receiver has underway, or in a hand-over the giver. A write may visit each
 lender of its page. So may a loan, but only while some revocation is paused on a page. Its time is
 then in proportion to its pages plus their lenders, however many pages share those.
 `revocations` sorts that space's own, and looks at no others.
+
+A database has no stamps until its first read-only loan or protection. That one call allocates them
+for all its mappings, and each mapping then takes 8 more bytes. From then on, `can_write` and `loans`
+may visit the page's lenders too. A loan also takes time for each protection that the lender has
+underway, and visits a page once for each different range of those that has it, so at most 53 times.
 
 A loan takes about 29 bytes a page in a large range, and up to 700 for a lone page. Freed memory is
 reused, but isn't returned until the database is dropped. These times are from one core of a small
@@ -96,41 +133,51 @@ server, with 4 million pages in each space, or 131,072 lone ones. To repeat them
 | For each page or mapping | Time |
 |-|-:|
 | Supply or lend | 16 ns |
+| Lend read-only | 24 ns |
 | Hand over | 6 ns |
 | Revoke | 46 ns |
+| Protect a page, with all its loans | 71 ns |
 | Revoke lone pages, scattered at random | 1,100 ns |
 | Translate at random, which misses the cache | 350 ns |
 
 ## What's proved, and what's tested
 **Proved,** for any database, with any revocations paused in it. The claims are on the calls in
-mapdb.stet, in words that vocabulary.stet defines. proved.stet tells the first three again as
+mapdb.stet, in words that vocabulary.stet defines. proved.stet tells the main ones again as
 stories, which look only at what the calls return.
-- When a revocation finishes, nothing derived from its range remains, even a loan that was made while
-  it was underway. A release takes the space's own pages too.
+- When a revocation other than a protection finishes, nothing derived from its range remains, even a
+  loan that was made while it was underway. A release takes the space's own pages too.
 - It takes nothing else. No other call removes a mapping, ends a revocation or changes its range.
+- When a protection finishes, all that's derived from its range is read-only, even a loan that was
+  made while it was underway. It changes nothing else about those mappings, nothing about any other,
+  and removes none.
+- Nobody can write a page unless each of its lenders can, even between steps. A read-only mapping
+  never becomes writable, and only a protection changes a mapping's access.
+- A supplied page is writable. A lent page is writable exactly when the lender's is, the loan didn't
+  ask to be read-only, and the lender has no protection of that page underway.
 - While a revocation is on a page, no call derives a new mapping from that page, but for a loan of
-  the revoker's own. It stays on the page until nothing that was derived from it remains.
+  the revoker's own. It stays on the page until all that was derived from it has gone, or in a
+  protection is read-only. A protection leaves the page at its next step, whatever borrowers do.
 - A revocation never stops a loan by someone who didn't get the pages through its range, unless the
   loan is into that range or there's no room.
 - `revocations` lists exactly the space's unfinished revocations, once each and oldest first.
 - A write is reported to each of the page's lenders and to nobody else. Each keeps that record until
   it clears it or loses the page, even after the writer has gone.
 - A frame has at most one owner, and every borrower's lenders still have the page.
-- `supply`, `lend` and `hand_over` map just what they're asked to. `translate`,
+- `supply`, `lend` and `hand_over` map just what they're asked to. `translate`, `can_write`,
   `has_borrower_written` and `first_written_page` give the right answers.
 - A call is refused exactly when a space is missing, a page is missing or in use, a place is
   misaligned or being revoked, a page to be lent came through one that a revocation is on, a frame
-  has an owner, or there's no room. It then changes nothing. Room goes by the database's own counts
-  of mappings and page tables, which are only tested, and by the most tables that the call could
-  need. So one `supply` of 2^30 pages is always refused.
+  has an owner, a page to be written is read-only, or there's no room. It then changes nothing. Room
+  goes by the database's own counts of mappings and page tables, which are only tested, and by the
+  most tables that the call could need. So one `supply` of 2^30 pages is always refused.
 - `mapping_count()` never passes the `max_mappings` that the database was made with.
 - A step reports no more work than its budget, and uses all of it unless it finishes. It lowers
   `mapping_count()` by no more than that work, and never allocates memory.
 - For each unit of work, a step reads at most 16 nodes of the trees and 112 bitmaps of the page
   tables, and it reads 10 more bitmaps to see that it has finished. That counts calls of `Trees.node`
   and `Table.marked`, so it wouldn't see a new loop that went around both.
-- If no other call comes between a revocation's steps, together they take at most three units for
-  each mapping that they remove.
+- If no other call comes between the steps of a revocation other than a protection, together they
+  take at most three units for each mapping that they remove.
 - Every call ends, and no index or arithmetic fails, but for the limits below.
 - `Range(first, size)` accepts exactly the aligned ranges, and two ranges overlap exactly when they
   share a page.
@@ -140,9 +187,11 @@ several revocations underway:
 - A revocation's total work when other calls come between its steps, and that a release takes just
   two units for each of the space's own pages. tests/hostile_borrower.tests holds it to its limit
   for a page that it has begun, whatever a borrower does.
+- That a protection takes its pages lowest first, with two units for each that's lent and none for
+  the others.
 - That a revocation is on a page from its first unit of work there, and at which unit it leaves.
 - That a space's name is enough to empty it in short steps, remove it and get its room back.
-- What `loans` lists, and in what order.
+- What `loans` lists, in what order, and which it calls writable.
 - Which `Refusal` a call fails with, and which page or frame it names.
 - That `mapping_count()` is exact, and that freed nodes and tables are all used again.
 - That a removed space or a finished revocation is never mistaken for a later one.
@@ -152,6 +201,7 @@ timing each call but `add_space` and `remove_space` (test/no_hidden_scans.stet).
 its lenders is run on chains of a million (test/full_size.stet).
 
 **Checked at run time.** The program panics if 2^32 revocations are paused on one mapping, if a space
-starts 2^63 revocations, or once `clear_writes` has cleared 2^64 runs of pages. Nothing here covers
-running out of memory. `stet add` also lists loops that may not end, because it doesn't read the
-proofs that they do. `stet prove deps` checks those.
+starts 2^63 revocations, once 2^63 pages have been protected, or once those and the runs of pages
+that `clear_writes` has cleared come to 2^64. Nothing here covers running out of memory. `stet add`
+also lists loops that may not end, because it doesn't read the proofs that they do.
+`stet prove deps` checks those.

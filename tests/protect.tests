@@ -175,3 +175,28 @@ test "a borrower can't win back the right to write by protecting its own page" {
     expect not db.can_write(a, page) and not db.can_write(b, page)
   }
 }
+
+// This follows README.md's advice, while a borrower tries to write at every turn.
+test "a pager that protects, asks, saves and clears loses no write" {
+  var (db, pager, a, _, _) = world()
+  var unsaved = Set<Int>()
+  range = Range(0, 4)
+  db.lend(pager, range, a, at: 0)
+  protection = db.start_protect(pager, range)
+  while not db.step(protection, budget: 2).is_finished {
+    for page in 0..4 {
+      unsaved.add(db.write(a, page) catch :read_only(_) { continue })
+    }
+  }
+
+  expect unsaved == Set.of([1025, 1026, 1027])
+  while db.first_written_page(pager, range) is some(page) {
+    frame = db.translate(pager, page) else panic("a written page is mapped")
+    _ = unsaved.swap_remove(frame)
+    expect db.write(a, page) fails :read_only(page)
+    db.clear_writes(pager, Range.page(page))
+  }
+
+  expect unsaved.is_empty()
+  for page in 0..4 { expect db.translate(a, page) == 1024 + page }
+}
