@@ -1,7 +1,11 @@
 # Notes
 
 ## Open questions about the spec
-None.
+- Should a lender be able to give the right to write a page that its own unfinished protection has
+  already passed? The ticket lists no refusal for that, but the borrower could then write when the
+  protection finished, against rule 10. Sending the protection back to the page would break rules 4,
+  7 and 13. So for now `allow_write` is refused there as `being_revoked`, after the ticket's four
+  refusals, until that protection has finished.
 
 ## Rules that must always hold
 A protection is a third kind of revocation, so rules 4 and 7 to 9 cover it too.
@@ -27,6 +31,10 @@ A protection is a third kind of revocation, so rules 4 and 7 to 9 cover it too.
 11. Nobody can write a page unless each lender that it came through can, even between steps.
 12. A protection takes no page from anyone, and changes nothing for someone who got the same frame
     some other way.
+13. Giving the right to write changes that one mapping's access, and nothing else for anyone.
+14. No other call makes a read-only mapping writable.
+15. A write through a mapping that was given the right is reported to each of its lenders, like any
+    other.
 
 ## Other rules
 - While a revocation is underway, its range takes in no pages and hands none over, so it neither
@@ -44,6 +52,8 @@ A protection is a third kind of revocation, so rules 4 and 7 to 9 cover it too.
 - A space's own write isn't reported to itself, nor to whoever it hands the page to.
 - If a loan's range is only partly inside one that the lender is protecting, just that part is made
   read-only.
+- The right to write can be given on a page that a protection hasn't reached or is still on, and
+  that protection then takes it back. A revocation or a release never stops it being given.
 - A program that makes no read-only loan and starts no protection pays next to nothing for them, in
   time or in memory.
 - A step of a revocation that has finished does nothing, even to loans that were made since.
