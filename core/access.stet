@@ -4,6 +4,7 @@
 // its lender's is *barred*. That makes it read-only, along with all that was derived from it. So
 // raising one mapping's stamp bars all its loans so far, and leaves it free to make writable ones.
 // A walk over those loans would lose its place whenever a borrower released the one that it was on.
+// The new stamp is the highest yet, so it also lifts any bar on the mapping itself.
 //
 // Stamps would add a quarter to a loan's memory, so they aren't stored until one is needed.
 part of trees
@@ -63,9 +64,29 @@ pub fn Trees.bar_loans(edit self, top: Mapping) {
 
   // Its loans are already read-only, and raising its stamp would let it write again.
   if @is_barred(top) { return }
-  @highest_stamp += 1
-  @stamps[u32(top)] = @highest_stamp
+  @raise_stamp(top)
   @writable = proof_only(@writable.filter(mapping => not (old self).is_derived(mapping, top)))
+}
+
+// Makes a loan writable if its lender is, and leaves all that was derived from it as it was.
+pub fn Trees.unbar(edit self, loan: Mapping) {
+  proved require @is_valid() and @is_live(loan) and @record(loan).parent != no_mapping
+  proved require @is_writable(@record(loan).parent)
+  claim @is_valid() and @in_use == old @in_use and @has_stamps == old @has_stamps
+  claim @record(loan) == Record { ..(old self).record(loan), is_writable: true }
+  claim @differs_only_at(old self, loan) and @has_same_pins(old self)
+
+  // It's already writable, and raising its stamp would bar its loans.
+  if not @is_barred(loan) { return }
+  @raise_stamp(loan)
+  @writable = proof_only(@writable.with_key(loan))
+}
+
+fn Trees.raise_stamp(edit self, mapping: Mapping) {
+  proved require u32(mapping) < @stamps.size
+
+  @highest_stamp += 1
+  @stamps[u32(mapping)] = @highest_stamp
 }
 
 pub spec fn Trees.has_barred_loans(self, before: Trees, top: Mapping) -> Bool {
