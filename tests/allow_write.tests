@@ -1,5 +1,5 @@
 import mapdb { Loan, MapDb, Range }
-import ./helpers { loan, small_world }
+import ./helpers { loan, small_world, work_to_finish, world }
 
 test "one borrower writes again after a save, and the other stays read-only" {
   var (db, owner, a, b, _) = small_world()
@@ -99,4 +99,81 @@ test "a space with the same frame at the lender's page number isn't the lender" 
   db.lend(owner, Range.page(0), a, at: 0)
   db.lend(owner, Range.page(0), b, at: 1, read_only: true)
   expect db.allow_write(each(a, b), b, 1) fails :not_direct_loan(1)
+}
+
+test "a right that's given ahead of a protection is taken back, and behind it is refused" {
+  var (db, owner, a, _, _) = small_world()
+  db.lend(owner, Range(0, 2), a, at: 0, read_only: true)
+  protection = db.start_protect(owner, Range(0, 2))
+  units = each(0..4)
+  for _ in 0..units { _ = db.step(protection, 1) }
+  if units < 2 {
+    db.allow_write(owner, a, 0)
+  } else {
+    expect db.allow_write(owner, a, 0) fails :being_revoked
+  }
+
+  db.allow_write(owner, a, 1)
+  expect db.can_write(a, 0) == (units < 2) and db.write(a, 1) == 101
+  expect units + work_to_finish(edit db, protection) == 4
+  expect not db.can_write(a, 0) and not db.can_write(a, 1)
+  expect db.first_written_page(owner, Range.all()) == 1
+  db.allow_write(owner, a, 0)
+  expect db.write(a, 0) == 100
+}
+
+test "a page that a protection skipped, and that was lent since, stays read-only too" {
+  var (db, owner, a, _, _) = world()
+  db.lend(owner, Range.page(6), a, at: 6)
+  protection = db.start_protect(owner, Range(4, 4))
+  _ = db.step(protection, 1)
+  for page in [3, 4, 8] {
+    db.lend(owner, Range.page(page), a, at: page, read_only: true)
+  }
+
+  expect db.allow_write(owner, a, 4) fails :being_revoked
+  for page in [3, 8] { db.allow_write(owner, a, page) }
+  db.finish(protection)
+  for page in [3, 4, 6, 8] { expect db.can_write(a, page) == (page is 3 | 8) }
+}
+
+test "a borrower can't get the right past its lender's protection by giving it to others" {
+  var (db, owner, a, b, _) = small_world()
+  db.lend(owner, Range(0, 2), a, at: 0)
+  db.lend(a, Range(0, 2), b, at: 0, read_only: true)
+  protection = db.start_protect(owner, Range(0, 2))
+  _ = db.step(protection, 3)
+  expect db.allow_write(a, b, 0) fails :read_only(0)
+  db.allow_write(a, b, 1)
+  db.finish(protection)
+  expect not db.can_write(b, 0) and not db.can_write(b, 1)
+}
+
+test "a borrower that's protecting its own pages can be given the right, but can't pass it on" {
+  var (db, owner, a, b, _) = small_world()
+  db.lend(owner, Range(0, 2), a, at: 0, read_only: true)
+  db.lend(a, Range(0, 2), b, at: 0)
+  protection = db.start_protect(a, Range(0, 2))
+  _ = db.step(protection, 2)
+  expect db.allow_write(a, b, 0) fails :read_only(0)
+  db.allow_write(owner, a, 0)
+  expect db.allow_write(a, b, 0) fails :being_revoked
+  db.finish(protection)
+  expect db.can_write(a, 0) and not db.can_write(b, 0)
+}
+
+test "the right can be given during a revocation, which still takes the page" {
+  var (db, owner, a, _, _) = small_world()
+  db.lend(owner, Range.page(0), a, at: 0, read_only: true)
+  revocation = if each(false, true) {
+    db.start_release(owner, Range.all())
+  } else {
+    db.start_revoke(owner, Range.all())
+  }
+
+  _ = db.step(revocation, 1)
+  db.allow_write(owner, a, 0)
+  expect db.write(a, 0) == 100
+  db.finish(revocation)
+  expect db.allow_write(owner, a, 0) fails :not_mapped(0)
 }
