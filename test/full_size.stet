@@ -17,6 +17,7 @@ fn main() {
   many_revocations()
   scattered_pages()
   protected_ranges()
+  allowed_among_many_loans()
   protected_chain()
   many_protections()
 }
@@ -167,6 +168,31 @@ fn protected_ranges() {
   db.finish(db.start_release(b, all))
   revoke_in_steps("protect large ranges", edit db, db.start_protect(owner, all), derived: pages)
   for page in 0..pages { verify(not db.can_write(a, page)) }
+  timed("allow a write, in order", pages, () => {
+    for page in 0..pages { db.allow_write(owner, a, page) }
+  })
+
+  for page in 0..pages { verify(db.can_write(a, page)) }
+}
+
+// Each round bars a million loans afresh, half beside the one that's allowed and half below it.
+fn allowed_among_many_loans() {
+  var db = MapDb.new()
+  (owner, a, b) = (db.add_space(), db.add_space(), db.add_space())
+  db.supply(owner, Range.page(0), first_frame: 0)
+  for page in 0..million / 2 {
+    db.lend(owner, Range.page(0), a, at: page)
+    db.lend(a, Range.page(0), b, at: page)
+  }
+
+  timed("protect and allow a page with a million loans", million, () => {
+    for _ in 0..million {
+      db.finish(db.start_protect(owner, Range.page(0)))
+      db.allow_write(owner, a, 0)
+    }
+  })
+
+  verify(db.can_write(a, 0) and db.loans(owner, 0).count(loan => loan.is_writable) == 1)
 }
 
 fn protected_chain() {
@@ -187,6 +213,13 @@ fn protected_chain() {
     verify(db.loans(space, 0).count(loan => loan.is_writable) == million)
   })
 
+  // Otherwise those writes would have shown that the lenders can write, and none would be visited.
+  db.clear_writes(space, Range.all())
+  timed("allow a write below a chain, a lender", million, () => {
+    db.allow_write(space, space, million + 1)
+  })
+
+  verify(db.can_write(space, million + 1) and not db.can_write(space, million + 2))
   revoke_in_steps("protect a chain", edit db, db.start_protect(space, Range.all()), 2 * million)
   verify(db.can_write(space, 0) and not db.loans(space, 0).any(loan => loan.is_writable))
 }
@@ -206,6 +239,12 @@ fn many_protections() {
   for page in 0..million {
     verify(db.can_write(a, page) == (page % 2 == 1 and page > million / 2))
   }
+
+  timed("allow a write during a million protections, a protection", million, () => {
+    db.allow_write(owner, a, 0)
+  })
+
+  verify(db.can_write(a, 0))
 }
 
 fn revoke_in_steps(name: Str, edit db: MapDb, revocation: Revocation, derived: Int) {

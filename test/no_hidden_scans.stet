@@ -28,6 +28,7 @@ type Call =
   | hand_over
   | protect
   | can_write
+  | allow_write
   | list_loans
   | list_revocations
   | release
@@ -118,6 +119,11 @@ fn World.make(edit self, call: Call) {
     }
     :can_write => for page in 0..pages {
       verify(@db.can_write(@lender, page) and not @db.can_write(@borrower, page))
+    }
+    :allow_write => for page in 0..pages {
+      @db.allow_write(@lender, @borrower, page)
+      @db.allow_write(@owner, @lender, page)
+      @db.allow_write(@revoker, @borrower, spare + pages + page)
     }
     :list_loans => for page in 0..pages { verify(@db.loans(@lender, page).size == 1) }
     :list_revocations => for _ in 0..pages {
