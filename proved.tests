@@ -38,3 +38,10 @@ test "a protection's story is told to its end, with a loan before or after it re
     is_lent_on,
   )
 }
+
+test "the stories of an allowed write are told to their ends, ahead of a protection and behind it" {
+  var (db, owner, a, b) = world()
+  expect only_the_allowed_borrower_writes_again(edit db, owner, a, b, page: 3)
+  budget = each(1, 2, 99)
+  expect no_allowed_write_outlasts_a_protection(edit db, owner, a, Range(0, 4), page: 1, budget)
+}
