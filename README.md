@@ -47,8 +47,23 @@ fn save_written_pages(edit db: MapDb, pager: Space, range: Range, save: fn(Frame
   }
 }
 ```
-Make no writable loan of a page between saving and clearing it. A read-only mapping never becomes
-writable, so to let a borrower write again, lend it the page afresh.
+Between saving a page and clearing it, make no writable loan of it and allow no write.
+
+The borrowers then stay read-only. When one of them is refused a write, give it the right and try
+again. The page's other loans stay as they were.
+
+```stet
+import kernel/mapdb { Frame, MapDb, Page, Refusal, Space }
+
+fn answer_write(edit db: MapDb, pager: Space, borrower: Space, page: Page) -> Frame fails Refusal {
+  db.write(borrower, page) catch :read_only(_) {
+    db.allow_write(pager, borrower, page)
+    db.write(borrower, page)
+  }
+}
+```
+If that fails with `being_revoked`, finish the protection and the save, and try again. `allow_write`
+also works on a page that was lent read-only, so call it only for a borrower that's meant to write.
 
 ## The calls
 Pages and frames go by their numbers, from 0 to 2^52 - 1. `Range(first, size)` is a power of two of
@@ -70,6 +85,7 @@ don't trust with `Page.of(n)`, which returns none if it's out of range.
 | `revocations(space)` | Lists the space's unfinished revocations, releases and protections, oldest first. |
 | `translate(space, page)` | Returns the page's frame, or none. |
 | `write(space, page)` | Records a write, and returns the frame. On a read-only page it fails with `read_only(page)`, and records nothing. |
+| `allow_write(lender, borrower, page)` | Makes one direct loan writable. `page` is the borrower's number for it. It isn't a write, and needs no room. |
 | `can_write(space, page)` | Says whether the space has the page and may write it. It records nothing. |
 | `has_borrower_written(space, range)` | Says whether any borrower wrote, even one that has gone. `first_written_page` says where. |
 | `clear_writes(space, range)` | Forgets those writes, for this space alone. |
@@ -92,6 +108,15 @@ don't trust with `Page.of(n)`, which returns none if it's out of range.
   has done with that page. Their loans of the other pages end up read-only too, and add nothing to
   its work. Until it has finished, the space's new loans from the range are read-only at once. The
   space keeps its own access, except to a page that's itself derived from the range.
+- `allow_write` changes just one mapping, and nothing if that's writable already. The borrower's
+  earlier loans stay read-only until it allows each in turn. Whoever was handed the lender's page
+  counts as the lender. Its refusals come in this order:
+  1. `no_such_space`, for either space.
+  2. `not_mapped`, with the borrower's page.
+  3. `not_direct_loan`, with the borrower's page.
+  4. `read_only`, with the lender's page, so that it can ask its own lender.
+  5. `being_revoked`, if the lender has an unfinished protection that has passed the page. The
+     borrower could otherwise still write when that finished.
 - To get rid of a space that has died, start to release `Range.all()`, step each of its `revocations`
   until it has finished, and call `remove_space`. That also frees the room that they held.
 - To save a page that borrowers can still write, call `clear_writes` first and then save it, so that
@@ -104,8 +129,8 @@ don't trust with `Page.of(n)`, which returns none if it's out of range.
 Each frame has a tree of mappings, linked in pre-order (core/trees.stet). Each space has a radix page
 table, whose bitmaps lead straight to the pages that are lent or written (core/page_tables.stet). A
 revocation removes the trees' leaves, and any number of them can be paused at once (core/sweeps.stet).
-A protection changes one stamp on each page (core/protections.stet), and a mapping's access is worked
-out from its own stamp and its lenders' (core/access.stet).
+A protection changes one stamp on each page (core/protections.stet), `allow_write` changes one on the
+loan, and a mapping's access is worked out from its own stamp and its lenders' (core/access.stet).
 What makes each of these valid, and the lemmas that show that it stays so, are in core/proofs/.
 
 A revocation takes at most three units of work for each derived mapping, however large its range and
@@ -124,6 +149,8 @@ A database has no stamps until its first read-only loan or protection. That one 
 for all its mappings, and each mapping then takes 8 more bytes. From then on, `can_write` and `loans`
 may visit the page's lenders too. A loan also takes time for each protection that the lender has
 underway, and visits a page once for each different range of those that has it, so at most 53 times.
+`allow_write` may visit the page's lenders, and takes time for each protection that the lender has
+underway, but none for the page's loans.
 
 A loan takes about 29 bytes a page in a large range, and up to 700 for a lone page. Freed memory is
 reused, but isn't returned until the database is dropped. These times are from one core of a small
@@ -137,6 +164,7 @@ server, with 4 million pages in each space, or 131,072 lone ones. To repeat them
 | Hand over | 6 ns |
 | Revoke | 46 ns |
 | Protect a page, with all its loans | 71 ns |
+| Allow a write | 50 ns |
 | Revoke lone pages, scattered at random | 1,100 ns |
 | Translate at random, which misses the cache | 350 ns |
 
@@ -148,10 +176,12 @@ stories, which look only at what the calls return.
   loan that was made while it was underway. A release takes the space's own pages too.
 - It takes nothing else. No other call removes a mapping, ends a revocation or changes its range.
 - When a protection finishes, all that's derived from its range is read-only, even a loan that was
-  made while it was underway. It changes nothing else about those mappings, nothing about any other,
-  and removes none.
-- Nobody can write a page unless each of its lenders can, even between steps. A read-only mapping
-  never becomes writable, and only a protection changes a mapping's access.
+  made or allowed to write while it was underway. It changes nothing else about those mappings,
+  nothing about any other, and removes none.
+- Nobody can write a page unless each of its lenders can, even between steps. Only `allow_write`
+  makes a read-only mapping writable, and only a protection makes a writable one read-only.
+- `allow_write` makes that one mapping writable. It changes nothing else about it, nothing about any
+  other mapping, no record of writes and no revocation, and `mapping_count()` stays the same.
 - A supplied page is writable. A lent page is writable exactly when the lender's is, the loan didn't
   ask to be read-only, and the lender has no protection of that page underway.
 - While a revocation is on a page, no call derives a new mapping from that page, but for a loan of
@@ -165,7 +195,9 @@ stories, which look only at what the calls return.
 - A frame has at most one owner, and every borrower's lenders still have the page.
 - `supply`, `lend` and `hand_over` map just what they're asked to. `translate`, `can_write`,
   `has_borrower_written` and `first_written_page` give the right answers.
-- A call is refused exactly when a space is missing, a page is missing or in use, a place is
+- `allow_write` succeeds exactly when the page is a direct loan from that lender, the lender can
+  write it, and no unfinished protection of the lender's has passed it. Otherwise it changes nothing.
+- Any other call is refused exactly when a space is missing, a page is missing or in use, a place is
   misaligned or being revoked, a page to be lent came through one that a revocation is on, a frame
   has an owner, a page to be written is read-only, or there's no room. It then changes nothing. Room
   goes by the database's own counts of mappings and page tables, which are only tested, and by the
@@ -188,7 +220,7 @@ several revocations underway:
   two units for each of the space's own pages. tests/hostile_borrower.tests holds it to its limit
   for a page that it has begun, whatever a borrower does.
 - That a protection takes its pages lowest first, with two units for each that's lent and none for
-  the others.
+  the others. So it's also only tested at which unit it has passed a page.
 - That a revocation is on a page from its first unit of work there, and at which unit it leaves.
 - That a space's name is enough to empty it in short steps, remove it and get its room back.
 - What `loans` lists, in what order, and which it calls writable.
@@ -201,7 +233,7 @@ timing each call but `add_space` and `remove_space` (test/no_hidden_scans.stet).
 its lenders is run on chains of a million (test/full_size.stet).
 
 **Checked at run time.** The program panics if 2^32 revocations are paused on one mapping, if a space
-starts 2^63 revocations, once 2^63 pages have been protected, or once those and the runs of pages
-that `clear_writes` has cleared come to 2^64. Nothing here covers running out of memory. `stet add`
-also lists loops that may not end, because it doesn't read the proofs that they do.
-`stet prove deps` checks those.
+starts 2^63 revocations, once 2^63 pages have been protected or allowed to be written, or once the
+protected pages and the runs of pages that `clear_writes` has cleared come to 2^64. Nothing here
+covers running out of memory. `stet add` also lists loops that may not end, because it doesn't read
+the proofs that they do. `stet prove deps` checks those.
