@@ -63,7 +63,8 @@ fn answer_write(edit db: MapDb, pager: Space, borrower: Space, page: Page) -> Fr
 }
 ```
 If that fails with `being_revoked`, finish the protection and the save, and try again. `allow_write`
-also works on a page that was lent read-only, so call it only for a borrower that's meant to write.
+also works on a page that was lent read-only, so first check that the borrower is meant to write the
+frame that `translate` gives. Don't go by its page number, which it can change by a hand-over.
 
 ## The calls
 Pages and frames go by their numbers, from 0 to 2^52 - 1. `Range(first, size)` is a power of two of
@@ -172,68 +173,87 @@ server, with 4 million pages in each space, or 131,072 lone ones. To repeat them
 **Proved,** for any database, with any revocations paused in it. The claims are on the calls in
 mapdb.stet, in words that vocabulary.stet defines. proved.stet tells the main ones again as
 stories, which look only at what the calls return.
-- When a revocation other than a protection finishes, nothing derived from its range remains, even a
-  loan that was made while it was underway. A release takes the space's own pages too.
-- It takes nothing else. No other call removes a mapping, ends a revocation or changes its range.
-- When a protection finishes, all that's derived from its range is read-only, even a loan that was
-  made or allowed to write while it was underway. It changes nothing else about those mappings,
-  nothing about any other, and removes none.
-- Nobody can write a page unless each of its lenders can, even between steps. Only `allow_write`
-  makes a read-only mapping writable, and only a protection makes a writable one read-only.
-- `allow_write` makes that one mapping writable. It changes nothing else about it, nothing about any
-  other mapping, no record of writes and no revocation, and `mapping_count()` stays the same.
-- A supplied page is writable. A lent page is writable exactly when the lender's is, the loan didn't
-  ask to be read-only, and the lender has no protection of that page underway.
-- While a revocation is on a page, no call derives a new mapping from that page, but for a loan of
-  the revoker's own. It stays on the page until all that was derived from it has gone, or in a
-  protection is read-only. A protection leaves the page at its next step, whatever borrowers do.
-- A revocation never stops a loan by someone who didn't get the pages through its range, unless the
-  loan is into that range or there's no room.
-- `revocations` lists exactly the space's unfinished revocations, once each and oldest first.
-- A write is reported to each of the page's lenders and to nobody else. Each keeps that record until
-  it clears it or loses the page, even after the writer has gone.
+
+Lending:
 - A frame has at most one owner, and every borrower's lenders still have the page.
-- `supply`, `lend` and `hand_over` map just what they're asked to. `translate`, `can_write`,
-  `has_borrower_written` and `first_written_page` give the right answers.
-- `allow_write` succeeds exactly when the page is a direct loan from that lender, the lender can
-  write it, and no unfinished protection of the lender's has passed it. Otherwise it changes nothing.
-- Any other call is refused exactly when a space is missing, a page is missing or in use, a place is
-  misaligned or being revoked, a page to be lent came through one that a revocation is on, a frame
-  has an owner, a page to be written is read-only, or there's no room. It then changes nothing. Room
-  goes by the database's own counts of mappings and page tables, which are only tested, and by the
-  most tables that the call could need. So one `supply` of 2^30 pages is always refused.
-- `mapping_count()` never passes the `max_mappings` that the database was made with.
-- A step reports no more work than its budget, and uses all of it unless it finishes. It lowers
-  `mapping_count()` by no more than that work, and never allocates memory.
-- For each unit of work, a step reads at most 16 nodes of the trees and 112 bitmaps of the page
-  tables, and it reads 10 more bitmaps to see that it has finished. That counts calls of `Trees.node`
-  and `Table.marked`, so it wouldn't see a new loop that went around both.
-- If no other call comes between the steps of a revocation other than a protection, together they
-  take at most three units for each mapping that they remove.
-- Every call ends, and no index or arithmetic fails, but for the limits below.
+- `supply`, `lend` and `hand_over` map just what they're asked to, and `translate` gives the right
+  frame.
 - `Range(first, size)` accepts exactly the aligned ranges, and two ranges overlap exactly when they
   share a page.
 
+Revoking, releasing and protecting, which are the three kinds of revocation:
+- When revoking or releasing finishes, nothing derived from the range remains, even a loan that was
+  made while it was underway. A release takes the space's own pages too.
+- Neither takes anything else, and nothing else removes a mapping.
+- When a protection finishes, all that's derived from its range is read-only, even a loan that was
+  made or allowed to write while it was underway. It changes nothing else about any mapping.
+- Only a revocation's own steps can end it, and its range never changes. `revocations` lists exactly
+  the space's unfinished ones, once each and oldest first.
+- While a revocation is on a page, the revoker can lend that page but its borrowers can't. It stays
+  there until all the page's loans have gone, or in a protection are read-only. A protection leaves
+  at its next step, whatever borrowers do.
+- A revocation never stops a loan by someone who didn't get the pages through its range, unless the
+  loan is into that range or there's no room.
+
+Writing:
+- A write is reported to each of the page's lenders and to nobody else. Each keeps that record until
+  it clears it or loses the page, even after the writer has gone.
+- A supplied page is writable. A new loan is writable exactly when the lender's page is, the loan
+  didn't ask to be read-only, and the lender has no protection of that page underway.
+- Nobody can write a page unless each of its lenders can, even between steps. Only `allow_write`
+  makes a read-only mapping writable, and only a protection makes a writable one read-only.
+- `allow_write` makes that one mapping writable, and changes nothing else for anyone.
+- `can_write`, `has_borrower_written` and `first_written_page` give the right answers.
+
+Refusals:
+- A call that's refused changes nothing.
+- `allow_write` succeeds exactly when the page is a direct loan from that lender, the lender can
+  write it, and no unfinished protection of the lender's has passed it.
+- Any other call is refused exactly when one of these applies to it:
+  - A space or a page is missing, or a page to be written is read-only.
+  - A place is misaligned or in use, or a frame already has an owner.
+  - Pages would enter or be handed out of a range that's being revoked.
+  - A page to be lent came through one that a revocation is on.
+  - A space to be removed has pages or unfinished revocations.
+  - There's no room for the mappings, or for the most page tables that the call could need. So one
+    `supply` of 2^30 pages is always refused.
+- `mapping_count()` never passes the `max_mappings` that the database was made with. That doesn't
+  limit spaces or revocations, which take memory too.
+
+Work:
+- Each single call ends, and no index or arithmetic fails, but for the limits below.
+- With no other calls between the steps, revoking or releasing finishes, and takes at most three
+  units for each mapping that it removes.
+- A step reports no more work than its budget, and uses all of it unless it finishes. It lowers
+  `mapping_count()` by no more than that work, and never allocates memory.
+- For each unit of work, a step reads at most 16 nodes of the trees and 112 bitmaps of the page
+  tables, and it reads 10 more bitmaps to see that it has finished. That counts only the reads that
+  go through `Trees.node` and `Table.marked`, so a step's time is only tested.
+
 **Only tested,** with examples and against a plain model (tests/model.tests), under random calls with
 several revocations underway:
-- A revocation's total work when other calls come between its steps, and that a release takes just
-  two units for each of the space's own pages. tests/hostile_borrower.tests holds it to its limit
-  for a page that it has begun, whatever a borrower does.
+- That a revocation finishes, and its total work, when other calls come between its steps.
+  tests/hostile_borrower.tests holds it to its limit for a page that it has begun, whatever a
+  borrower does. It may never finish if the revoker keeps lending those pages again.
+- That a release takes just two units for each of the space's own pages.
 - That a protection takes its pages lowest first, with two units for each that's lent and none for
   the others. So it's also only tested at which unit it has passed a page.
 - That a revocation is on a page from its first unit of work there, and at which unit it leaves.
 - That a space's name is enough to empty it in short steps, remove it and get its room back.
 - What `loans` lists, in what order, and which it calls writable.
 - Which `Refusal` a call fails with, and which page or frame it names.
-- That `mapping_count()` is exact, and that freed nodes and tables are all used again.
+- That `mapping_count()` and the count of page tables are right. The proved rules about room go by
+  those counts.
+- That freed nodes and tables are all used again.
 - That a removed space or a finished revocation is never mistaken for a later one.
 
 That unrelated loans and spaces don't slow a call down, nor other revocations a step, is tested by
-timing each call but `add_space` and `remove_space` (test/no_hidden_scans.stet). A loan's search of
-its lenders is run on chains of a million (test/full_size.stet).
+timing each call but `add_space` and `remove_space` (test/no_hidden_scans.stet). That test looks for
+scans, so it lets a call be up to 16 times slower in a crowded database. A loan's search of its
+lenders is run on chains of a million (test/full_size.stet).
 
-**Checked at run time.** The program panics if 2^32 revocations are paused on one mapping, if a space
-starts 2^63 revocations, once 2^63 pages have been protected or allowed to be written, or once the
-protected pages and the runs of pages that `clear_writes` has cleared come to 2^64. Nothing here
+**Checked at run time.** The program panics on a page, frame, budget or `max_mappings` that's out of
+range. It also panics if 2^32 revocations are paused on one mapping, or if a count of revocations, or
+of pages protected, allowed or cleared, overflows, which takes at least 2^63 of them. Nothing here
 covers running out of memory. `stet add` also lists loops that may not end, because it doesn't read
 the proofs that they do. `stet prove deps` checks those.
