@@ -48,3 +48,43 @@ them as bugs. The worst come first. "A:3" is A's page 3.
    and only a search of `loans` says who the lender is. On a page that the pager's protection has
    passed, it fails with `being_revoked` until the whole range is done, which is NOTES.md's open
    question. Should there be a call that names a page's lender?
+
+## 2027-01-08, at 18279ef
+**No bug found.** The code is the same as above, so I tried what that review doesn't list:
+- 3.2 million random calls and queries against a new model, with ranges of up to 8,192 pages, chains
+  over 100 loans deep, dead spaces removed among paused revocations, and databases that were copied
+  and later put back. Every answer, refusal and count of work agreed, in a plain build, in a release
+  and as JavaScript.
+- `stet release` of the package, and of a program that imports it.
+- The ticket's "about the same time and memory", by building the earlier test/full_size.stet against
+  the code before `allow_write` and after. Both took about 10 s and 545 MB.
+- README.md's figures for memory. I measured 30 bytes for a loan in a large range, and 600 for a lone
+  one. Memory stayed flat over 6 million rounds of adding spaces, lending, pausing and removing them.
+- 20 million protections through a queue of up to 900,000, which left no later call slower. One loan
+  across 262,144 protections, `loans` of a page with 65,536 read-only loans, and 2^27 mappings.
+
+### For the owner to decide
+The eight above are still open. I saw these too, and the documents allow them. The worst come first.
+
+9. **A page that's written and then handed over looks clean.** O writes its own page and hands it to
+   a pager, which lends it back. The pager has no written page, so it would never save that write.
+   NOTES.md says so, but README.md doesn't. Should a hand-over carry the giver's own write?
+10. **Revoking can take a page from the revoker.** O lends O:0 to itself as O:1, and revokes
+    `Range.all()`. O:1 is gone. NOTES.md treats that loan like any other, but README.md and rule 2 say
+    that the space keeps its own pages, and README.md gives the exception only for a protection.
+    Should such a page stay, or should the documents say that it goes?
+11. **A space can't turn a page down.** A lends its borrowed page back as O:5, and O's `supply` of
+    pages 4 to 7 is refused as `occupied`. A loan to a dead space, between its release finishing and
+    `remove_space`, gets that refused too, so those two need no other call between them. Should
+    README.md say that the caller has to get the receiver's consent?
+12. **One space's `clear_writes` slows every other's writes.** At the end of a chain of 65,536 loans,
+    which one borrower can build alone, as many writes take 2 ms. They take 39 s if an unrelated
+    space clears a written page of another frame after each. Should a chain's length have a limit?
+13. **The first protection's steps pay for its memory.** With 2^24 pages lent, `start_protect` adds
+    almost nothing to resident memory, and its steps then add 130 MB. About 70 steps of 8 units took
+    over 0.1 ms, and the worst 4 ms. In a second protection the worst took 0.2 ms. A step allocates
+    nothing, as claimed, but it's the first to touch what the start allocated. Should the start do that?
+14. **Putting back a copy of the database reuses names.** Copy it, add a space and start a revocation,
+    and put the copy back. The next new space and revocation get those same names. The old `Space`
+    then translated the new one's page, and the old `Revocation` finished a release. This is 7 again,
+    but a caller who rolls back may think that it has just one database. Should README.md warn of it?
