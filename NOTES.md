@@ -1,11 +1,7 @@
 # Notes
 
 ## Open questions about the spec
-- Should a lender be able to give the right to write a page that its own unfinished protection has
-  already passed? The ticket lists no refusal for that, but the borrower could then write when the
-  protection finished, against rule 10. Sending the protection back to the page would break rules 4,
-  7 and 13. So for now `allow_write` is refused there as `being_revoked`, after the ticket's four
-  refusals, until that protection has finished.
+None.
 
 ## Rules that must always hold
 A protection is a third kind of revocation, so rules 4 and 7 to 9 cover it too.
@@ -53,7 +49,8 @@ A protection is a third kind of revocation, so rules 4 and 7 to 9 cover it too.
 - If a loan's range is only partly inside one that the lender is protecting, just that part is made
   read-only.
 - The right to write can be given on a page that a protection hasn't reached or is still on, and
-  that protection then takes it back. A revocation or a release never stops it being given.
+  that protection then takes it back. It's refused on a page that the lender's unfinished protection
+  has passed. A revocation or a release never stops it being given.
 - A program that makes no read-only loan and starts no protection pays next to nothing for them, in
   time or in memory.
 - A step of a revocation that has finished does nothing, even to loans that were made since.
