@@ -35,7 +35,7 @@ change a page while it's being saved.
 ```stet
 import kernel/mapdb { Frame, MapDb, Range, Space }
 
-fn save_written_pages(edit db: MapDb, pager: Space, range: Range, save: fn(Frame)) {
+pub fn save_written_pages(edit db: MapDb, pager: Space, range: Range, save: fn(Frame)) {
   protection = db.start_protect(pager, range)
   while not db.step(protection, budget: 8).is_finished {
     // Borrowers can still write the pages that it hasn't done. Those writes are reported.
@@ -55,7 +55,8 @@ again. The page's other loans stay as they were.
 ```stet
 import kernel/mapdb { Frame, MapDb, Page, Refusal, Space }
 
-fn answer_write(edit db: MapDb, pager: Space, borrower: Space, page: Page) -> Frame fails Refusal {
+pub fn answer_write(edit db: MapDb, pager: Space, borrower: Space, page: Page) -> Frame
+    fails Refusal {
   db.write(borrower, page) catch :read_only(_) {
     db.allow_write(pager, borrower, page)
     db.write(borrower, page)

@@ -1,4 +1,4 @@
-import mapdb { Frame, Loan, MapDb, Page, Range, Refusal, Space }
+import mapdb { Loan, MapDb, Range }
 import ./helpers { loan, small_world, work_to_finish, world }
 
 test "one borrower writes again after a save, and the other stays read-only" {
@@ -176,34 +176,4 @@ test "the right can be given during a revocation, which still takes the page" {
   expect db.write(a, 0) == 100
   db.finish(revocation)
   expect db.allow_write(owner, a, 0) fails :not_mapped(0)
-}
-
-// As in README.md.
-fn answer_write(edit db: MapDb, pager: Space, borrower: Space, page: Page) -> Frame fails Refusal {
-  db.write(borrower, page) catch :read_only(_) {
-    db.allow_write(pager, borrower, page)
-    db.write(borrower, page)
-  }
-}
-
-test "a pager answers one borrower's refused write, and the other fifteen keep the page" {
-  var (db, pager, _, _, _) = small_world()
-  var borrowers = List<Space>()
-  for _ in 0..16 {
-    borrower = db.add_space()
-    db.lend(pager, Range(0, 2), borrower, at: 8)
-    borrowers.push(borrower)
-  }
-
-  writer = borrowers[5]
-  protection = db.start_protect(pager, Range(0, 2))
-  _ = db.step(protection, 2)
-  expect answer_write(edit db, pager, writer, 8) fails :being_revoked
-  db.finish(protection)
-  expect db.first_written_page(pager, Range.all()) is none
-  expect answer_write(edit db, pager, writer, 8) == 100
-  expect db.first_written_page(pager, Range.all()) == 0
-  for borrower in borrowers {
-    expect db.translate(borrower, 8) == 100 and db.can_write(borrower, 8) == (borrower == writer)
-  }
 }

@@ -1,0 +1,35 @@
+// People copy README.md's pager, so it's tested just as it's printed there.
+import mapdb { Range, Space }
+import ../examples/answering { answer_write }
+import ./helpers { small_world }
+
+const readme: Str = embed "../README.md"
+const saving_source: Str = embed "../examples/saving.stet"
+const answering_source: Str = embed "../examples/answering.stet"
+
+test "README.md prints the examples that are tested here, under the name that a user imports" {
+  source = each(saving_source, answering_source).replace("import mapdb", "import kernel/mapdb")
+  expect readme.contains("```stet\n{source}```")
+}
+
+test "a pager answers one borrower's refused write, and the other fifteen keep the page" {
+  var (db, pager, _, _, _) = small_world()
+  var borrowers = List<Space>()
+  for _ in 0..16 {
+    borrower = db.add_space()
+    db.lend(pager, Range(0, 2), borrower, at: 8)
+    borrowers.push(borrower)
+  }
+
+  writer = borrowers[5]
+  protection = db.start_protect(pager, Range(0, 2))
+  _ = db.step(protection, 2)
+  expect answer_write(edit db, pager, writer, 8) fails :being_revoked
+  db.finish(protection)
+  expect db.first_written_page(pager, Range.all()) is none
+  expect answer_write(edit db, pager, writer, 8) == 100
+  expect db.first_written_page(pager, Range.all()) == 0
+  for borrower in borrowers {
+    expect db.translate(borrower, 8) == 100 and db.can_write(borrower, 8) == (borrower == writer)
+  }
+}
