@@ -8,11 +8,11 @@ pub fn world() -> (MapDb, Space, Space, Space, Space) {
   (db, owner, a, b, c)
 }
 
-// The same, but the first owns only pages 0 and 1, on frames 100 and 101.
-pub fn small_world() -> (MapDb, Space, Space, Space, Space) {
+// The same, but the first owns only a few pages from 0, on frames from 100.
+pub fn small_world(pages: Int = 2) -> (MapDb, Space, Space, Space, Space) {
   var db = MapDb.new()
   (owner, a, b, c) = (db.add_space(), db.add_space(), db.add_space(), db.add_space())
-  db.supply(owner, Range(0, 2), first_frame: 100)
+  db.supply(owner, Range(0, pages), first_frame: 100)
   (db, owner, a, b, c)
 }
 

@@ -1,5 +1,5 @@
 // People copy README.md's pager, so it's tested just as it's printed there.
-import mapdb { Range, Space }
+import mapdb { MapDb, Range, Space }
 import ../examples/answering { answer_write }
 import ./helpers { small_world }
 
@@ -32,4 +32,21 @@ test "a pager answers one borrower's refused write, and the other fifteen keep t
   for borrower in borrowers {
     expect db.translate(borrower, 8) == 100 and db.can_write(borrower, 8) == (borrower == writer)
   }
+}
+
+test "a borrower that swaps its pages' numbers can write its data, and still not the code" {
+  var (db, pager, a, _, _) = small_world(pages: 4)
+  db.lend(pager, Range.page(0), a, at: 0)
+  db.lend(pager, Range.page(1), a, at: 1, read_only: true)
+  db.finish(db.start_protect(pager, Range(0, 2)))
+  db.hand_over(a, Range.page(0), a, at: 2)
+  db.hand_over(a, Range.page(1), a, at: 0)
+  expect answer_write(edit db, pager, a, 0) fails :read_only(0)
+  expect not db.can_write(a, 0) and written_pages(db, pager).is_empty()
+  expect answer_write(edit db, pager, a, 2) == 100
+  expect written_pages(db, pager) == [0]
+}
+
+fn written_pages(db: MapDb, space: Space) -> List<Int> {
+  List.filled_by(256, page => page).filter(page => db.has_borrower_written(space, Range.page(page)))
 }
