@@ -1,5 +1,6 @@
 // People copy README.md's pager, so it's tested just as it's printed there.
-import mapdb { MapDb, Range, Space }
+import mapdb { Frame, Holder, MapDb, Range, Space }
+import random
 import ../examples/answering { answer_write }
 import ./helpers { small_world }
 
@@ -45,6 +46,52 @@ test "a borrower that swaps its pages' numbers can write its data, and still not
   expect not db.can_write(a, 0) and written_pages(db, pager).is_empty()
   expect answer_write(edit db, pager, a, 2) == 100
   expect written_pages(db, pager) == [0]
+}
+
+test "wherever pages have gone, the pager gives the right to write just where it's meant to" (
+  seed: u32,
+) {
+  var (db, pager, a, b, _) = small_world(pages: 4)
+  var rng = random.new(u64(seed)), meant = Set<(Space, Frame)>()
+  borrowers = [a, b]
+  for borrower in borrowers {
+    for page in 0..4 {
+      if rng.below(2) == 0 { meant.add((borrower, 100 + page)) }
+      db.lend(pager, Range.page(page), borrower, at: page, read_only: rng.below(2) == 0)
+    }
+  }
+
+  for _ in 0..100 {
+    if rng.below(8) == 0 { db.finish(db.start_protect(pager, Range.all())) }
+    pass_a_page(edit db, edit rng, borrowers)
+    (writer, page) = (borrowers[rng.below(2)], rng.below(16))
+    frame = db.translate(writer, page) else continue
+    var expected = db.loans(pager, frame - 100)
+    edit loan = expected.first_where(each => each.borrower == Holder { space: writer, page })
+      else panic("it's one of the pager's frames")
+    if loan.is_writable or (loan.lender.space == pager and meant.has((writer, frame))) {
+      expect answer_write(edit db, pager, writer, page) == frame
+      loan.is_writable = true
+    } else if meant.has((writer, frame)) {
+      expect answer_write(edit db, pager, writer, page) fails :not_direct_loan(page)
+    } else {
+      expect answer_write(edit db, pager, writer, page) fails :read_only(page)
+    }
+
+    expect db.loans(pager, frame - 100) == expected
+  }
+}
+
+// One of the borrowers may lend or hand over a page, to itself or to another.
+fn pass_a_page(edit db: MapDb, edit rng: random.Rng, borrowers: [Space; 2]) {
+  (from, page) = (borrowers[rng.below(2)], rng.below(16))
+  (to, at) = (borrowers[rng.below(2)], rng.below(16))
+  if db.translate(from, page) is none or db.translate(to, at) is not none { return }
+  if rng.below(3) == 0 {
+    db.lend(from, Range.page(page), to, at)
+  } else {
+    db.hand_over(from, Range.page(page), to, at)
+  }
 }
 
 fn written_pages(db: MapDb, space: Space) -> List<Int> {
