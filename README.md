@@ -49,23 +49,30 @@ pub fn save_written_pages(edit db: MapDb, pager: Space, range: Range, save: fn(F
 ```
 Between saving a page and clearing it, make no writable loan of it and allow no write.
 
-The borrowers then stay read-only. When one of them is refused a write, give it the right and try
-again. The page's other loans stay as they were.
+The borrowers then stay read-only. When one of them is refused a write, this gives it the right and
+tries again, but only if you say that it's meant to write that frame. Any other write stays refused
+as `read_only`. The page's other loans stay as they were.
 
 ```stet
 import kernel/mapdb { Frame, MapDb, Page, Refusal, Space }
 
-pub fn answer_write(edit db: MapDb, pager: Space, borrower: Space, page: Page) -> Frame
-    fails Refusal {
+pub fn answer_write(
+  edit db: MapDb,
+  pager: Space,
+  borrower: Space,
+  page: Page,
+  is_meant_to_write: fn(Space, Frame) -> Bool,
+) -> Frame fails Refusal {
   db.write(borrower, page) catch :read_only(_) {
+    // This goes by the frame, since a borrower can change its pages' numbers by hand-overs.
+    frame = db.translate(borrower, page) else panic("a read-only page is mapped")
+    if not is_meant_to_write(borrower, frame) { fail Refusal.read_only(page) }
     db.allow_write(pager, borrower, page)
     db.write(borrower, page)
   }
 }
 ```
-If that fails with `being_revoked`, finish the protection and the save, and try again. `allow_write`
-also works on a page that was lent read-only, so first check that the borrower is meant to write the
-frame that `translate` gives. Don't go by its page number, which it can change by a hand-over.
+If that fails with `being_revoked`, nothing was written. Try again once the protection has finished.
 
 ## The calls
 Pages and frames go by their numbers, from 0 to 2^52 - 1. `Range(first, size)` is a power of two of

@@ -1,5 +1,5 @@
 // People copy README.md's pager, so it's tested just as it's printed there.
-import mapdb { Frame, Holder, MapDb, Range, Space }
+import mapdb { Frame, Holder, MapDb, Page, Range, Space }
 import random
 import ../examples/answering { answer_write }
 import ./helpers { small_world }
@@ -25,10 +25,10 @@ test "a pager answers one borrower's refused write, and the other fifteen keep t
   writer = borrowers[5]
   protection = db.start_protect(pager, Range(0, 2))
   _ = db.step(protection, 2)
-  expect answer_write(edit db, pager, writer, 8) fails :being_revoked
+  expect answer_write(edit db, pager, writer, 8, (_, _) => true) fails :being_revoked
   db.finish(protection)
   expect db.first_written_page(pager, Range.all()) is none
-  expect answer_write(edit db, pager, writer, 8) == 100
+  expect answer_write(edit db, pager, writer, 8, (_, _) => true) == 100
   expect db.first_written_page(pager, Range.all()) == 0
   for borrower in borrowers {
     expect db.translate(borrower, 8) == 100 and db.can_write(borrower, 8) == (borrower == writer)
@@ -42,9 +42,9 @@ test "a borrower that swaps its pages' numbers can write its data, and still not
   db.finish(db.start_protect(pager, Range(0, 2)))
   db.hand_over(a, Range.page(0), a, at: 2)
   db.hand_over(a, Range.page(1), a, at: 0)
-  expect answer_write(edit db, pager, a, 0) fails :read_only(0)
+  expect answer_write(edit db, pager, a, 0, (_, frame) => frame == 100) fails :read_only(0)
   expect not db.can_write(a, 0) and written_pages(db, pager).is_empty()
-  expect answer_write(edit db, pager, a, 2) == 100
+  expect answer_write(edit db, pager, a, 2, (_, frame) => frame == 100) == 100
   expect written_pages(db, pager) == [0]
 }
 
@@ -70,16 +70,26 @@ test "wherever pages have gone, the pager gives the right to write just where it
     edit loan = expected.first_where(each => each.borrower == Holder { space: writer, page })
       else panic("it's one of the pager's frames")
     if loan.is_writable or (loan.lender.space == pager and meant.has((writer, frame))) {
-      expect answer_write(edit db, pager, writer, page) == frame
+      expect answer(edit db, pager, writer, page, meant) == frame
       loan.is_writable = true
     } else if meant.has((writer, frame)) {
-      expect answer_write(edit db, pager, writer, page) fails :not_direct_loan(page)
+      expect answer(edit db, pager, writer, page, meant) fails :not_direct_loan(page)
     } else {
-      expect answer_write(edit db, pager, writer, page) fails :read_only(page)
+      expect answer(edit db, pager, writer, page, meant) fails :read_only(page)
     }
 
     expect db.loans(pager, frame - 100) == expected
   }
+}
+
+fn answer(
+  edit db: MapDb,
+  pager: Space,
+  writer: Space,
+  page: Page,
+  meant: Set<(Space, Frame)>,
+) -> Frame {
+  answer_write(edit db, pager, writer, page, (space, frame) => meant.has((space, frame)))
 }
 
 // One of the borrowers may lend or hand over a page, to itself or to another.
