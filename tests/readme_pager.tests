@@ -2,6 +2,7 @@
 import mapdb { Frame, Holder, MapDb, Page, Range, Space }
 import random
 import ../examples/answering { answer_write }
+import ../examples/saving { save_written_pages }
 import ./helpers { small_world }
 
 const readme: Str = embed "../README.md"
@@ -80,6 +81,30 @@ test "wherever pages have gone, the pager gives the right to write just where it
 
     expect db.loans(pager, frame - 100) == expected
   }
+}
+
+test "a write that's answered during its page's save is still reported, and the next save has it" {
+  var (db, pager, a, _, _) = small_world(pages: 4)
+  var saved = List<Frame>()
+  db.lend(pager, Range(0, 2), a, at: 0)
+  for page in 0..2 { _ = db.write(a, page) }
+  save_written_pages(edit db, pager, Range(0, 4), (edit during, frame) => {
+    saved.push(frame)
+    expect saved.size <= 2
+    if frame == 100 { expect is_answered(edit during, pager, a, 0) }
+  })
+
+  expect saved == [100, 101]
+  expect written_pages(db, pager) == [0]
+
+  saved.clear()
+  save_written_pages(edit db, pager, Range(0, 4), (_, frame) => saved.push(frame))
+  expect saved == [100] and written_pages(db, pager).is_empty()
+}
+
+fn is_answered(edit db: MapDb, pager: Space, writer: Space, page: Page) -> Bool {
+  _ = answer_write(edit db, pager, writer, page, (_, _) => true) catch _ { return false }
+  true
 }
 
 fn answer(
