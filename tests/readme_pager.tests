@@ -102,6 +102,43 @@ test "a write that's answered during its page's save is still reported, and the 
   expect saved == [100] and written_pages(db, pager).is_empty()
 }
 
+// These are at the ends of ranges and of page tables.
+const scattered: List<Page> = [0, 1, 2, 3, 7, 63, 64, 65, 4096, (1 << 52) - 2, (1 << 52) - 1]
+
+test "whenever writes come, a save ends and leaves each of them saved or reported" (seed: u32) {
+  var db = MapDb.new(), rng = random.new(u64(seed)), unsaved = Set<Page>()
+  (pager, a) = (db.add_space(), db.add_space())
+  for page in scattered {
+    db.supply(pager, Range.page(page), first_frame: page)
+    db.lend(pager, Range.page(page), a, at: page)
+  }
+
+  for _ in 0..20 {
+    unsaved.extend(write_some(edit db, edit rng, pager, a))
+    size = [1, 2, 4, 64, 128, 1 << 52][rng.below(6)]
+    range = Range(scattered[rng.below(scattered.size)] / size * size, size)
+    due = unsaved.filter(page => range.has(page))
+    var saved = Set<Frame>()
+    save_written_pages(edit db, pager, range, (edit during, frame) => {
+      expect range.has(frame) and not saved.has(frame)
+      saved.add(frame)
+
+      // Only the writes that came before a page's save began are sure to be in it.
+      _ = unsaved.swap_remove(frame)
+      unsaved.extend(write_some(edit during, edit rng, pager, a))
+      expect Set.of(written_pages(during, pager)).has_all(unsaved)
+    })
+
+    expect saved.has_all(due) and Set.of(written_pages(db, pager)) == unsaved
+  }
+}
+
+fn write_some(edit db: MapDb, edit rng: random.Rng, pager: Space, writer: Space) -> List<Page> {
+  pages = List.filled_by(rng.below(8), _ => scattered[rng.below(scattered.size)])
+  for page in pages { expect is_answered(edit db, pager, writer, page) }
+  pages
+}
+
 fn is_answered(edit db: MapDb, pager: Space, writer: Space, page: Page) -> Bool {
   _ = answer_write(edit db, pager, writer, page, (_, _) => true) catch _ { return false }
   true
@@ -129,6 +166,11 @@ fn pass_a_page(edit db: MapDb, edit rng: random.Rng, borrowers: [Space; 2]) {
   }
 }
 
-fn written_pages(db: MapDb, space: Space) -> List<Int> {
-  List.filled_by(256, page => page).filter(page => db.has_borrower_written(space, Range.page(page)))
+fn written_pages(take db: MapDb, space: Space) -> List<Page> {
+  var pages = List<Page>()
+  loop {
+    page = (db.first_written_page(space, Range.all()) catch e { panic("{e}") }) else return pages
+    db.clear_writes(space, Range.page(page)) catch e { panic("{e}") }
+    pages.push(page)
+  }
 }
