@@ -29,8 +29,10 @@ fn main() {
 demo/main.stet is a longer example.
 
 ## Saving pages that stay lent
-Protect them, ask about writes, save and clear. The borrowers can go on reading, and none of them can
-change a page while it's being saved.
+Protect them, and then clear and save each written page, lowest first. The borrowers can go on
+reading, but can't write until you allow it. `save` gets the database, so it can answer writes as
+the next example does. If one is to the page that's being saved, or to a lower one, it's still
+reported afterward, for the next save. If it's to a higher page of the range, this save gets to it.
 
 ```stet
 import kernel/mapdb { Frame, MapDb, Range, Space }
@@ -41,13 +43,28 @@ pub fn save_written_pages(edit db: MapDb, pager: Space, range: Range, save: fn(e
     // Borrowers can still write the pages that it hasn't done. Those writes are reported.
   }
 
-  while db.first_written_page(pager, range) is some(page) {
-    save(edit db, db.translate(pager, page) else panic("a written page is mapped"))
-    db.clear_writes(pager, Range.page(page))
+  // It never goes back to a page, so it ends even if writes keep coming.
+  var next: Int = range.first
+  while next < range.end() {
+    part = aligned_part(range, from: next)
+    if db.first_written_page(pager, part) is some(page) {
+      // Clearing after the save would erase the report of a write that came during it.
+      db.clear_writes(pager, Range.page(page))
+      frame = db.translate(pager, page) else panic("a written page is mapped")
+      save(edit db, frame)
+      next = page + 1
+    } else {
+      next = part.end()
+    }
   }
 }
+
+// Returns the largest aligned part of a range that starts at one of its pages.
+fn aligned_part(range: Range, from: Int) -> Range {
+  if from == range.first { return range }
+  Range(from, 1 << from.trailing_zeros()) catch _ { panic("its size divides its first page") }
+}
 ```
-Between saving a page and clearing it, make no writable loan of it and allow no write.
 
 The borrowers then stay read-only. When one of them is refused a write, this gives it the right and
 tries again, but only if you say that it's meant to write that frame. Any other write stays refused
@@ -128,8 +145,8 @@ don't trust with `Page.of(n)`, which returns none if it's out of range.
      borrower could otherwise still write when that finished.
 - To get rid of a space that has died, start to release `Range.all()`, step each of its `revocations`
   until it has finished, and call `remove_space`. That also frees the room that they held.
-- To save a page that borrowers can still write, call `clear_writes` first and then save it, so that
-  a write during the save is reported.
+- To save a page, call `clear_writes` first and then save it, so that a write during the save is
+  reported.
 - A space's record of writes ends when it loses the page, and a release doesn't report them. So to
   retire pages, revoke them, ask about writes, and then release them.
 - A database is a plain value, with no lock. Use a `Space` or a `Revocation` only with its own.

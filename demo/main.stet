@@ -29,7 +29,8 @@ fn main() {
     Console.print("{names[space]}'s page {page} leads to {frame}")
   }
 
-  // The driver has lost the page, but its write isn't forgotten.
+  // The driver has lost the page, but its write isn't forgotten. This loop ends only because the
+  // writes here stop, so a real pager should save as examples/saving.stet does.
   var saves = 0
   while db.first_written_page(pager, Range.all()) is some(page) {
     // Clearing after the save would erase the report of a write that came during it.

@@ -176,7 +176,7 @@ test "a borrower can't win back the right to write by protecting its own page" {
   }
 }
 
-// This follows README.md's advice, while a borrower tries to write at every turn.
+// A borrower tries to write at every turn, and the pager allows none of those that are refused.
 test "a pager that protects, asks, saves and clears loses no write" {
   var (db, pager, a, _, _) = world()
   var unsaved = Set<Int>()
