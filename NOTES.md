@@ -45,7 +45,6 @@ A protection is a third kind of revocation, so rules 4 and 7 to 9 cover it too.
 - Only a step has to be short. Other calls may take as long as README.md says.
 - A space may lend or hand pages to itself, or lend them back to their owner. Such a loan is like any
   other, so a write through it counts as a borrower's, and a protection makes it read-only.
-- A space's own write isn't reported to itself, nor to whoever it hands the page to.
 - If a loan's range is only partly inside one that the lender is protecting, just that part is made
   read-only.
 - The right to write can be given on a page that a protection hasn't reached or is still on, and

@@ -65,10 +65,13 @@ fn aligned_part(range: Range, from: Int) -> Range {
   Range(from, 1 << from.trailing_zeros()) catch _ { panic("its size divides its first page") }
 }
 ```
+Only borrowers' writes are reported. A space's own write isn't reported to itself, nor to whoever it
+hands the page to. So **treat a page that you're handed as unsaved,** even if it looks clean, and
+likewise one that you write yourself.
 
-The borrowers then stay read-only. When one of them is refused a write, this gives it the right and
-tries again, but only if you say that it's meant to write that frame. Any other write stays refused
-as `read_only`. The page's other loans stay as they were.
+After a save the borrowers stay read-only. When one of them is refused a write, this gives it the
+right and tries again, but only if you say that it's meant to write that frame. Any other write
+stays refused as `read_only`. The page's other loans stay as they were.
 
 ```stet
 import kernel/mapdb { Frame, MapDb, Page, Refusal, Space }

@@ -1,5 +1,5 @@
 import mapdb { Range }
-import ./helpers { world }
+import ./helpers { small_world, world }
 
 type Departure = handed_over | revoked | released
 
@@ -45,6 +45,16 @@ test "the record goes with a page that's handed over" {
   db.hand_over(owner, Range(0, 2), c, at: 8)
   expect db.first_written_page(c, Range.all()) == 8
   for space in [owner, a, b] { expect not db.has_borrower_written(space, Range.all()) }
+}
+
+test "a page that its owner wrote looks clean to whoever it's handed to, until a borrower writes" {
+  var (db, owner, a, _, _) = small_world(pages: 4)
+  _ = db.write(owner, 0)
+  db.hand_over(owner, Range.page(0), a, at: 0)
+  db.lend(a, Range.page(0), owner, at: 0)
+  expect db.first_written_page(a, Range.all()) is none
+  _ = db.write(owner, 0)
+  expect db.first_written_page(a, Range.all()) == 0
 }
 
 test "a borrower can't hide a write from the owner by clearing it" {
