@@ -4,7 +4,7 @@
 None.
 
 ## Rules that must always hold
-A protection is a third kind of revocation, so rules 4 and 7 to 9 cover it too.
+A protection is a third kind of revocation, so rules 4, 7 to 9 and 16 cover it too.
 1. When my revocation finishes, nobody has those pages through me, even by a loan that was made
    while it was underway.
 2. A revocation takes nothing else: I keep my own pages, and so does anyone who got the same page
@@ -16,10 +16,10 @@ A protection is a third kind of revocation, so rules 4 and 7 to 9 cover it too.
 5. A page has one owner. Anyone else who has it got it from a lender who still has it.
 6. A call that is refused changes nothing.
 7. Once my revocation has begun on a page, nothing that a borrower does can prolong its work on that
-   page. That takes at most three units for each mapping then derived from the page or that I lend
-   later, and two more in a release. In a protection it takes at most four for each.
-8. My revocation never stops a loan by someone who didn't get that page through me, unless the loan
-   is into my range.
+   page. That takes at most three units for each mapping then derived from the page, and two more
+   in a release. In a protection it takes at most four for each.
+8. My revocation never stops a loan by someone else who didn't get that page through me, unless the
+   loan is into my range.
 9. Given only a space's name, I can always empty it in short steps, remove it, and free the room that
    its own revocations held.
 10. When my protection finishes, nobody can write those pages through me, even by a loan that was
@@ -31,14 +31,15 @@ A protection is a third kind of revocation, so rules 4 and 7 to 9 cover it too.
 14. No other call makes a read-only mapping writable.
 15. A write through a mapping that was given the right is reported to each of its lenders, like any
     other.
+16. If I keep stepping my revocation, it finishes, whatever anyone lends. It never returns to a page
+    that it has left.
+17. README.md's pager gives nobody the right to write a frame that they weren't meant to, and each
+    borrower's write is either saved or still reported.
 
 ## Other rules
 - While a revocation is underway, its range takes in no pages and hands none over, so it neither
   catches loans that had nothing to do with it nor lets its own escape. A revocation can't be
   canceled, and one that's abandoned keeps its range closed until somebody finishes it.
-- A page that a revoker lends again after its revocation has left it counts as not yet begun.
-  Borrowers may lend it on until the revocation comes back, and rule 7 counts afresh from then. A
-  protection doesn't come back, since such a loan is already read-only.
 - A mapping that's removed from under a paused revocation counts toward `max_mappings` until that
   revocation has moved on. So it can leave anyone's loan refused as `full`, which rule 8 doesn't
   cover. Stepping the revocation frees that room.

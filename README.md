@@ -125,14 +125,15 @@ don't trust with `Page.of(n)`, which returns none if it's out of range.
   Otherwise it fails with a `Refusal`. The other calls' ranges may have gaps.
 - Step each revocation until it has finished. Until then its range takes in no pages and hands none
   over, and borrowers can still use the pages that they haven't lost.
-- A revocation works on one page at a time. From its first unit on a page until it has done with it,
-  a loan from any mapping that was derived from that page is refused with `being_revoked`, unless
-  there's another reason to refuse it. One such page refuses a whole range. The revoker can still
-  lend its own page, and borrowers can still translate, write, hand over, revoke, release and
-  protect.
-- Anyone can lend on the pages that it hasn't begun, and those loans are withdrawn too. So a borrower
-  can still add to the work of each later page, as far as `max_mappings` allows. Each page can then
-  take up to three times `max_mappings` units. Set that limit if you don't trust your borrowers.
+- A revocation works on one page at a time, lowest first. From its first unit on a page until it has
+  done with it, a loan from any mapping that was derived from that page is refused with
+  `being_revoked`. Borrowers can still translate, write, hand over, revoke, release and protect.
+- From its first unit on a page until it has finished, the revoker's own loan of that page, or of any
+  lower page in the range, is refused with `being_revoked` too. A protection doesn't refuse those.
+  In both cases one such page refuses the whole loan, and any other reason to refuse it comes first.
+- Anyone can lend the higher pages, and those loans are withdrawn too. So a borrower can still add to
+  the work of each later page, as far as `max_mappings` allows. Each page can then take up to three
+  times `max_mappings` units. Set that limit if you don't trust your borrowers.
 - A protection takes its range's lent pages lowest first, and borrowers can write each one until it
   has done with that page. Their loans of the other pages end up read-only too, and add nothing to
   its work. Until it has finished, the space's new loans from the range are read-only at once. The
@@ -164,8 +165,8 @@ What makes each of these valid, and the lemmas that show that it stays so, are i
 
 A revocation takes at most three units of work for each derived mapping, however large its range and
 however many other loans there are. A release takes two more for each of the space's own pages. Once
-it has begun on a page, only the mappings that were derived by then count, and any that the revoker
-lends later. A unit removes at most one mapping, and makes a few walks of at most nine table levels.
+it has begun on a page, only the mappings that were derived by then count. A unit removes at most
+one mapping, and makes a few walks of at most nine table levels.
 A protection takes two units for each page that's lent, however many mappings were derived from it.
 
 The other calls aren't done in steps. Supplying or passing on pages takes time for each page, and for

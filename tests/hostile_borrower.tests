@@ -28,8 +28,7 @@ test "nothing that a borrower does prolongs the work on a page" (seed: u32, is_r
     expect work_left >= 0
     if progress.is_finished { break }
     if borrower.rng.below(8) == 0 {
-      db.lend(revoker, page, space, at: borrower.new_page())
-      work_left += 3
+      expect db.lend(revoker, page, space, at: borrower.new_page()) fails :being_revoked
     }
 
     for _ in 0..borrower.rng.below(16) { borrower.act(edit db) }

@@ -17,7 +17,7 @@ pub data Underway {
   own: Set<Int>,
   // The ids of the holdings that it has come down through, from the page that it's working on.
   trail: List<Int> = [],
-  // A protection doesn't go back to the pages below this.
+  // It doesn't go back to the pages below this.
   next_page: Int = 0,
 }
 
@@ -65,7 +65,15 @@ pub fn Model.lend(
   if range.size > @room() { reasons.push(:full) }
   if not reasons.is_empty() { return reasons }
 
-  // This reason is only given when there's no other.
+  // These two reasons are only given when there's no other.
+  for page in range.first..range.end() {
+    is_reached = @underway.any((_, each) => {
+      each.kind != :protect and each.space == from and each.range.first <= page < each.next_page
+    })
+
+    if is_reached { return [:being_revoked] }
+  }
+
   begun = Set.of(@underway.filter_map((_, revocation) => revocation.trail.first()))
   if @within(from, range).any(holding => holding.lenders.any(id => begun.has(id))) {
     return [:being_revoked]
@@ -150,16 +158,12 @@ pub fn Model.remove_space(edit self, space: Space) -> List<Refusal> {
 // Does this many units of a revocation's work. Which loans are refused depends on the page that
 // it's on, so this has to take pages and loans in the database's order.
 pub fn Model.work(edit self, key: Int, units: Int) {
-  var last_page: Page? = none
   for _ in 0..units {
     Underway { space, trail, kind, .. } = copy @underway[key]
     at = trail.last() else {
-      // It takes the lowest page that's left, but within a step it finishes a block of 64 first.
-      left = @pages_left(@underway[key])
-      page = left.min_by(page => (last_page.map(last => last / 64) != page / 64, page))
-        else panic("there's no work left")
+      page = @pages_left(@underway[key]).min() else panic("there's no work left")
       @underway[key].trail.push(@holdings[Holder { space, page }].id)
-      if kind == :protect { @underway[key].next_page = page + 1 } else { last_page = page }
+      @underway[key].next_page = page + 1
       continue
     }
 

@@ -39,7 +39,7 @@ test "a loan that's made after any step is refused or else withdrawn too, whoeve
       if db.translate(lender, page) is none { continue }
 
       // Each page takes five steps.
-      if lender != owner and 5 * page < steps < 5 * (page + 1) {
+      if 5 * page < steps and (lender == owner or steps < 5 * (page + 1)) {
         expect db.lend(lender, Range.page(page), c, at: 2 * at + page) fails :being_revoked
       } else {
         db.lend(lender, Range.page(page), c, at: 2 * at + page)
