@@ -4,7 +4,7 @@
 None.
 
 ## Rules that must always hold
-A protection is a third kind of revocation, so rules 4, 7 to 9 and 16 cover it too.
+A protection is a third kind of revocation, so rules 4, 7 to 9, 16 and 18 cover it too.
 1. When my revocation finishes, nobody has those pages through me, even by a loan that was made
    while it was underway.
 2. A revocation takes nothing else: I keep my own pages, and so does anyone who got the same page
@@ -35,6 +35,8 @@ A protection is a third kind of revocation, so rules 4, 7 to 9 and 16 cover it t
     that it has left.
 17. README.md's pager gives nobody the right to write a frame that they weren't meant to, and each
     borrower's write is either saved or still reported.
+18. Supplying, lending, handing over and allowing a write don't take time for each revocation that's
+    underway on other pages.
 
 ## Other rules
 - While a revocation is underway, its range takes in no pages and hands none over, so it neither

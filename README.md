@@ -161,6 +161,7 @@ table, whose bitmaps lead straight to the pages that are lent or written (core/p
 revocation removes the trees' leaves, and any number of them can be paused at once (core/sweeps.stet).
 A protection changes one stamp on each page (core/protections.stet), `allow_write` changes one on the
 loan, and a mapping's access is worked out from its own stamp and its lenders' (core/access.stet).
+Each space also has a binary radix tree that finds its revocations by their pages (core/zones.stet).
 What makes each of these valid, and the lemmas that show that it stays so, are in core/proofs/.
 
 A revocation takes at most three units of work for each derived mapping, however large its range and
@@ -169,20 +170,22 @@ it has begun on a page, only the mappings that were derived by then count. A uni
 one mapping, and makes a few walks of at most nine table levels.
 A protection takes two units for each page that's lent, however many mappings were derived from it.
 
-The other calls aren't done in steps. Supplying or passing on pages takes time for each page, and for
-each revocation that the receiver has underway, or in a hand-over the giver. A write may visit each
-lender of its page. So may a loan, but only while some revocation is paused on a page. Its time is
-then in proportion to its pages plus their lenders, however many pages share those.
+The other calls aren't done in steps. Supplying or passing on pages takes time for each page. A write
+may visit each lender of its page. So may a loan, but only while some revocation is paused on a page.
+Its time is then in proportion to its pages plus their lenders, however many pages share those.
 `revocations` sorts that space's own, and looks at no others.
+
+Supplying, lending, handing over and allowing a write don't look through a space's revocations. Each
+check follows one path down their tree, which has about 16 levels for 65,536 revocations and never
+more than 116. Starting a revocation, and each step of one, updates one such path.
 
 A database has no stamps until its first read-only loan or protection. That one call allocates them
 for all its mappings, and each mapping then takes 8 more bytes. From then on, `can_write` and `loans`
-may visit the page's lenders too. A loan also takes time for each protection that the lender has
-underway, and visits a page once for each different range of those that has it, so at most 53 times.
-`allow_write` may visit the page's lenders, and takes time for each protection that the lender has
-underway, but none for the page's loans.
+may visit the page's lenders too. A loan also follows one path for each different part of its range
+that the lender is protecting. `allow_write` may visit the page's lenders, but none of its loans.
 
-A loan takes about 29 bytes a page in a large range, and up to 700 for a lone page. Freed memory is
+A loan takes about 29 bytes a page in a large range, and up to 700 for a lone page. An unfinished
+revocation takes about 240. Freed memory is
 reused, but isn't returned until the database is dropped. These times are from one core of a small
 server, with 4 million pages in each space, or 131,072 lone ones. To repeat them, run what
 `stet build test/full_size.stet` makes.

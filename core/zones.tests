@@ -39,8 +39,10 @@ test "the index agrees with a Map, and keeps no more forks than it has needed at
     for zone in Zone.all {
       lowest =
         entries.filter((_, each) => page < each[Int(zone)]).map((each, _) => each.first).min()
-      expect zones.next(zone, page)?.first == lowest
-      if zones.next(zone, page) is some(found) { expect page < entries[found][Int(zone)] }
+      expect zones.next(zone, page)?.key.first == lowest
+      if zones.next(zone, page) is some(found) {
+        expect page < found.end and found.end == entries[found.key][Int(zone)]
+      }
     }
 
     most = max(most, entries.size)
