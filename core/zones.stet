@@ -32,7 +32,8 @@ const key_bits = 52 + serial_bits
 
 type Height = Int where 0 <= it <= key_bits
 
-// The keys below a node differ from its own only in their lowest `height` bits.
+// The keys below a node differ from its own only in their lowest `height` bits. A node with no fork
+// is one revocation. Any other has the highest of the ends that are below it.
 type Node { key: Key, height: Height = 0, ends: Ends, fork: Fork? = none }
 
 type Fork { low: Node, high: Node }
@@ -118,7 +119,8 @@ fn Node.next(self, zone: Zone, page: Page) -> Found {
 
   fork = @fork else return Found { key: @key, end: @ends[Int(zone)] }
   proof ends_are_highest(fork.low, zone)
-  proof sides_are_ordered(@key, @height)
+  proof sides_are_kept(self)
+  proof sides_are_ordered(self)
   if page < fork.low.ends[Int(zone)] {
     fork.low.next(zone, page)
   } else {
@@ -133,12 +135,11 @@ fn Node.add(edit self, key: Key, ends: Ends, edit spare: Spare) {
   decreases @height
 
   height = parting_height(key, @key)
-  proof partings_nest(key, @key)
-  proof go_alike(@key, height)
-  proof go_alike(key, height)
   if height > @height {
-    (leaf, rest) =
-      (Node { key, ends }, Node { key: @key, height: @height, ends: @ends, fork: @fork.take() })
+    proof keys_part(key, @key, height)
+    proof side_is_inside(@key, height, @key, @height)
+    leaf = Node { key, ends }
+    rest = Node { key: @key, height: @height, ends: @ends, fork: @fork.take() }
     fork = if is_high(key, height) {
       Fork { low: rest, high: leaf }
     } else {
@@ -147,6 +148,12 @@ fn Node.add(edit self, key: Key, ends: Ends, edit spare: Spare) {
 
     self = Node { key: @key, height, ends: fork.ends(), fork: allocate(fork, edit spare) }
     return
+  }
+
+  proof if @fork is some(both) {
+    side = if is_high(key, @height) { both.high.key } else { both.low.key }
+    partings_nest(key, side, @key)
+    keys_part(key, side, @height)
   }
 
   edit fork = @fork else never
@@ -180,6 +187,12 @@ fn Node.remove(edit self, key: Key, edit spare: Spare) {
   claim @height <= old @height and parting_height(@key, old @key) <= old @height
   decreases @height
 
+  proof sides_are_kept(self)
+  proof if @fork is some(both) {
+    side_is_inside(@key, @height, both.low.key, both.low.height)
+    side_is_inside(@key, @height, both.high.key, both.high.height)
+  }
+
   goes_high = is_high(key, @height)
   edit fork = @fork else never
   edit side = if goes_high { fork.high } else { fork.low }
@@ -191,8 +204,6 @@ fn Node.remove(edit self, key: Key, edit spare: Spare) {
 
   // The other side takes this node's place, and this node's fork becomes the first spare.
   if goes_high { swap(edit fork.low, edit fork.high) }
-  proof partings_nest(fork.high.key, @key)
-  proof go_alike(fork.high.key, @height)
   (@key, @height, @ends) = (fork.high.key, fork.high.height, fork.high.ends)
   swap(edit fork.high.fork, edit spare)
   swap(edit @fork, edit spare)
@@ -215,12 +226,24 @@ fn Fork.ends(self) -> Ends {
 fn parting_height(a: Key, b: Key) -> Height {
   claim (result == 0) == (a == b)
 
-  if a.first == b.first { return u64.wrap(a.serial ^ b.serial).bit_width() }
-  serial_bits + u64(a.first ^ b.first).bit_width()
+  if a.first == b.first { return parting_width(u64.wrap(a.serial), u64.wrap(b.serial)) }
+  serial_bits + parting_width(u64(a.first), u64(b.first))
+}
+
+fn parting_width(a: u64, b: u64) -> Int {
+  claim 0 <= result <= 64 and (result == 0) == (a == b)
+
+  (a ^ b).bit_width()
 }
 
 // Says which way a key goes at a fork of this height.
 fn is_high(key: Key, height: Height) -> Bool {
-  if height > serial_bits { return ((key.first >> (height - serial_bits - 1)) & 1) == 1 }
-  height > 0 and ((key.serial >> (height - 1)) & 1) == 1
+  if height > serial_bits { return is_set(u64(key.first), height - serial_bits - 1) }
+  height > 0 and is_set(u64.wrap(key.serial), height - 1)
+}
+
+fn is_set(word: u64, bit: Int) -> Bool {
+  proved require 0 <= bit < 64
+
+  ((word >> bit) & 1) == 1
 }

@@ -42,62 +42,88 @@ proof fn ends_are_highest(node: Node, zone: Zone) {
   }
 }
 
-// Where any other key parts from two keys, and which way it goes where they part.
-proof fn partings_nest(a: Key, b: Key) {
-  claim are_placed(a, b, a) and are_placed(a, b, b) by {
-    three_keys(a, b, a)
-    three_keys(a, b, b)
+proof fn sides_are_kept(node: Node) {
+  require node.is_valid()
+  claim if node.fork is some(fork) {
+    every key: Key {
+      (fork.low.get(key) is none or node.get(key) == fork.low.get(key))
+        and (fork.high.get(key) is none or node.get(key) == fork.high.get(key))
+    }
   }
 
-  claim every other: Key { are_placed(a, b, other) } by { three_keys(a, b, other) }
-  claim every height: Height {
-    if parting_height(a, b) < height { is_high(a, height) == is_high(b, height) }
-  } by {
-    two_keys(a, b, height)
+  if node.fork is some(fork) {
+    side_is_inside(node.key, node.height, fork.low.key, fork.low.height)
+    side_is_inside(node.key, node.height, fork.high.key, fork.high.height)
   }
 }
 
-spec fn are_placed(a: Key, b: Key, c: Key) -> Bool {
-  parting_height(a, b) == parting_height(b, a)
-    and parting_height(c, a) <= max(parting_height(c, b), parting_height(a, b))
-    and parting_height(c, b) <= max(parting_height(c, a), parting_height(a, b))
-}
-
-proof fn sides_are_ordered(key: Key, height: Height) {
-  claim every a: Key {
-    every b: Key {
-      if parting_height(a, key) <= height
-          and parting_height(b, key) <= height
-          and not is_high(a, height)
-          and is_high(b, height) {
-        a.first <= b.first
+proof fn sides_are_ordered(node: Node) {
+  require node.is_valid()
+  claim if node.fork is some(fork) {
+    every a: Key {
+      every b: Key {
+        if fork.low.get(a) is not none and fork.high.get(b) is not none { a.first <= b.first }
       }
     }
-  } by {
-    three_keys(b, key, a)
-    two_keys(a, b, height)
+  }
+
+  if node.fork is some(fork) {
+    side_is_inside(node.key, node.height, fork.low.key, fork.low.height)
+    side_is_inside(node.key, node.height, fork.high.key, fork.high.height)
+    prove every a: Key {
+      every b: Key {
+        if fork.low.get(a) is not none and fork.high.get(b) is not none { a.first <= b.first }
+      }
+    } by {
+      prove parting_height(a, fork.low.key) <= fork.low.height
+      prove parting_height(b, fork.high.key) <= fork.high.height
+      partings_nest(a, b, node.key)
+      keys_part(a, b, node.height)
+    }
   }
 }
 
-proof fn go_alike(key: Key, height: Height) {
+// Every key that belongs below one side of a fork belongs below the fork, and goes that way.
+proof fn side_is_inside(key: Key, height: Height, side_key: Key, side_height: Height) {
+  require side_height < height and parting_height(side_key, key) <= height
   claim every other: Key {
-    (parting_height(other, key) > height
-      or height == 0
-      or (is_high(other, height) == is_high(key, height)) == (parting_height(other, key) < height))
+    if parting_height(other, side_key) <= side_height {
+      parting_height(other, key) <= height and is_high(other, height) == is_high(side_key, height)
+    }
   } by {
-    two_keys(other, key, height)
+    partings_nest(other, side_key, key)
+    keys_part(other, side_key, height)
   }
 }
 
-proof fn two_keys(a: Key, b: Key, height: Height) {
-  claim parting_height(a, b) == parting_height(b, a)
-  claim (parting_height(a, b) == 0) == (a == b)
-  claim if parting_height(a, b) < height { is_high(a, height) == is_high(b, height) }
-  claim if parting_height(a, b) == height and height > 0 {
-    is_high(a, height) != is_high(b, height)
-  }
+// Two keys go the same way above the height at which they part, and different ways there.
+proof fn keys_part(a: Key, b: Key, height: Height) {
+  require parting_height(a, b) <= height and height > 0
+  claim (is_high(a, height) == is_high(b, height)) == (parting_height(a, b) < height)
+  claim if is_high(b, height) and not is_high(a, height) { a.first <= b.first }
 
-  claim if parting_height(a, b) == height and is_high(b, height) { a.first <= b.first }
+  if height > serial_bits {
+    words_part(u64(a.first), u64(b.first), height - serial_bits)
+  } else {
+    words_part(u64.wrap(a.serial), u64.wrap(b.serial), height)
+  }
 }
 
-proof fn three_keys(a: Key, b: Key, c: Key) { claim are_placed(a, b, c) }
+proof fn partings_nest(a: Key, b: Key, c: Key) {
+  claim parting_height(a, c) <= max(parting_height(a, b), parting_height(b, c))
+  claim parting_height(a, b) <= max(parting_height(a, c), parting_height(b, c))
+
+  widths_nest(u64(a.first), u64(b.first), u64(c.first))
+  widths_nest(u64.wrap(a.serial), u64.wrap(b.serial), u64.wrap(c.serial))
+}
+
+proof fn words_part(a: u64, b: u64, width: Int) {
+  require 1 <= width <= 64 and parting_width(a, b) <= width
+  claim (is_set(a, width - 1) == is_set(b, width - 1)) == (parting_width(a, b) < width) by bits
+  claim if is_set(b, width - 1) and not is_set(a, width - 1) { a <= b } by bits
+}
+
+proof fn widths_nest(a: u64, b: u64, c: u64) {
+  claim parting_width(a, c) <= max(parting_width(a, b), parting_width(b, c)) by bits
+  claim parting_width(a, b) <= max(parting_width(a, c), parting_width(b, c)) by bits
+}
