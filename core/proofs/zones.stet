@@ -75,8 +75,6 @@ proof fn sides_are_ordered(node: Node) {
         if fork.low.get(a) is not none and fork.high.get(b) is not none { a.first <= b.first }
       }
     } by {
-      prove parting_height(a, fork.low.key) <= fork.low.height
-      prove parting_height(b, fork.high.key) <= fork.high.height
       partings_nest(a, b, node.key)
       keys_part(a, b, node.height)
     }
