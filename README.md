@@ -167,8 +167,8 @@ What makes each of these valid, and the lemmas that show that it stays so, are i
 A revocation takes at most three units of work for each derived mapping, however large its range and
 however many other loans there are. A release takes two more for each of the space's own pages. Once
 it has begun on a page, only the mappings that were derived by then count. A unit removes at most
-one mapping, and makes a few walks of at most nine table levels.
-A protection takes two units for each page that's lent, however many mappings were derived from it.
+one mapping, and makes a few walks of at most nine table levels. A protection takes two units for
+each page that's lent, however many mappings were derived from it.
 
 The other calls aren't done in steps. Supplying or passing on pages takes time for each page. A write
 may visit each lender of its page. So may a loan, but only while some revocation is paused on a page.
@@ -180,15 +180,15 @@ check follows one path down their tree, which has about 16 levels for 65,536 rev
 more than 116. Starting a revocation, and each step of one, updates one such path.
 
 A database has no stamps until its first read-only loan or protection. That one call allocates them
-for all its mappings, and each mapping then takes 8 more bytes. From then on, `can_write` and `loans`
-may visit the page's lenders too. A loan also follows one path for each different part of its range
-that the lender is protecting. `allow_write` may visit the page's lenders, but none of its loans.
+for all its mappings, and each mapping then takes 8 more bytes. From then on, `can_write` and
+`loans` may visit the page's lenders too. A loan also follows one path for each different part of
+its range that the lender is protecting. `allow_write` may visit the page's lenders, but none of its
+loans.
 
 A loan takes about 29 bytes a page in a large range, and up to 700 for a lone page. An unfinished
-revocation takes about 240. Freed memory is
-reused, but isn't returned until the database is dropped. These times are from one core of a small
-server, with 4 million pages in each space, or 131,072 lone ones. To repeat them, run what
-`stet build test/full_size.stet` makes.
+revocation takes about 240. Freed memory is reused, but isn't returned until the database is
+dropped. These times are from one core of a small server, with 4 million pages in each space, or
+131,072 lone ones. To repeat them, run what `stet build test/full_size.stet` makes.
 
 | For each page or mapping | Time |
 |-|-:|
@@ -221,11 +221,15 @@ Revoking, releasing and protecting, which are the three kinds of revocation:
   made or allowed to write while it was underway. It changes nothing else about any mapping.
 - Only a revocation's own steps can end it, and its range never changes. `revocations` lists exactly
   the space's unfinished ones, once each and oldest first.
-- While a revocation is on a page, the revoker can lend that page but its borrowers can't. It stays
-  there until all the page's loans have gone, or in a protection are read-only. A protection leaves
-  at its next step, whatever borrowers do.
+- While a revocation is on a page, nobody can lend that page or what was derived from it, except
+  that a protection lets the revoker lend its own. It stays there until all the page's loans have
+  gone, or in a protection are read-only. A protection leaves at its next step, whatever borrowers do.
+- A revocation takes its pages lowest first, and never returns to one, whatever calls come between
+  its steps. Until it finishes, the pages that it has left or skipped have no loans, or in a
+  protection no writable ones.
 - A revocation never stops a loan by someone who didn't get the pages through its range, unless the
-  loan is into that range or there's no room.
+  loan is into that range or there's no room. The one exception is the revoker's own loan from a
+  range that it's revoking or releasing.
 
 Writing:
 - A write is reported to each of the page's lenders and to nobody else. Each keeps that record until
@@ -246,6 +250,7 @@ Refusals:
   - A place is misaligned or in use, or a frame already has an owner.
   - Pages would enter or be handed out of a range that's being revoked.
   - A page to be lent came through one that a revocation is on.
+  - A page to be lent has been reached by the lender's own unfinished revocation or release.
   - A space to be removed has pages or unfinished revocations.
   - There's no room for the mappings, or for the most page tables that the call could need. So one
     `supply` of 2^30 pages is always refused.
@@ -260,17 +265,18 @@ Work:
   `mapping_count()` by no more than that work, and never allocates memory.
 - For each unit of work, a step reads at most 16 nodes of the trees and 112 bitmaps of the page
   tables, and it reads 10 more bitmaps to see that it has finished. That counts only the reads that
-  go through `Trees.node` and `Table.marked`, so a step's time is only tested.
+  go through `Trees.node` and `Table.marked`, and not its update of the space's tree of
+  revocations, so a step's time is only tested.
 
 **Only tested,** with examples and against a plain model (tests/model.tests), under random calls with
 several revocations underway:
 - That a revocation finishes, and its total work, when other calls come between its steps.
   tests/hostile_borrower.tests holds it to its limit for a page that it has begun, whatever a
-  borrower does. It may never finish if the revoker keeps lending those pages again.
+  borrower does. tests/lend_behind_revocation.tests has it finish whatever anyone lends.
 - That a release takes just two units for each of the space's own pages.
-- That a protection takes its pages lowest first, with two units for each that's lent and none for
-  the others. So it's also only tested at which unit it has passed a page.
-- That a revocation is on a page from its first unit of work there, and at which unit it leaves.
+- That a protection takes two units for each page that's lent, and none for the others.
+- That a revocation has reached a page, and is on it, from its first unit of work there, and at which
+  unit it leaves.
 - That a space's name is enough to empty it in short steps, remove it and get its room back.
 - What `loans` lists, in what order, and which it calls writable.
 - Which `Refusal` a call fails with, and which page or frame it names.
@@ -279,10 +285,14 @@ several revocations underway:
 - That freed nodes and tables are all used again.
 - That a removed space or a finished revocation is never mistaken for a later one.
 
-That unrelated loans and spaces don't slow a call down, nor other revocations a step, is tested by
-timing each call but `add_space` and `remove_space` (test/no_hidden_scans.stet). That test looks for
-scans, so it lets a call be up to 16 times slower in a crowded database. A loan's search of its
-lenders is run on chains of a million (test/full_size.stet).
+The pager's two examples are only tested too. They're in examples/, and tests/readme_pager.tests
+checks that they're printed here as they are, and runs them under random hand-overs and writes.
+
+That unrelated loans, spaces and revocations don't slow a call down is tested by timing each call but
+`add_space` and `remove_space` (test/no_hidden_scans.stet). That test looks for scans, so it lets a
+call be up to 16 times slower in a crowded database. test/many_revocations.stet times calls beside
+65,536 of the space's own revocations. A loan's search of its lenders is run on chains of a million
+(test/full_size.stet).
 
 **Checked at run time.** The program panics on a page, frame, budget or `max_mappings` that's out of
 range. It also panics if 2^32 revocations are paused on one mapping, or if a count of revocations, or
