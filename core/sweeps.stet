@@ -143,6 +143,7 @@ pub fn Sweep.ends(self) -> Ends {
   [@end(:closed), @end(:unlendable), @end(:protecting), @end(:protected)]
 }
 
+// Returns the number of the first page after one of its zones, or 0 if that has no pages.
 pub fn Sweep.end(self, zone: Zone) -> Int {
   is_protection = @extent == :write_access
   pages = match zone {
