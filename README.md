@@ -272,7 +272,7 @@ Work:
 several revocations underway:
 - That a revocation finishes, and its total work, when other calls come between its steps.
   tests/hostile_borrower.tests holds it to its limit for a page that it has begun, whatever a
-  borrower does. tests/lend_behind_revocation.tests has it finish whatever anyone lends.
+  borrower does. tests/lend_during_revocation.tests has it finish whatever anyone lends.
 - That a release takes just two units for each of the space's own pages.
 - That a protection takes two units for each page that's lent, and none for the others.
 - That a revocation has reached a page, and is on it, from its first unit of work there, and at which

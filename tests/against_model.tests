@@ -3,7 +3,7 @@
 // does as much work and has to take the same.
 import mapdb { Holder, MapDb, Page, Progress, Range, Refusal, Revocation, Space }
 import random
-import ./helpers { retire }
+import ./helpers { highest_limit, retire }
 import ./model { Kind, Model }
 
 // Each space uses a window of pages at each of these places.
@@ -39,7 +39,7 @@ test "the database agrees with the model when it's nearly full" (seed: u32) {
   run_trial(seed, window_order: 2, turns: 400, max_mappings: 3 + Int(seed % 8))
 }
 
-fn run_trial(seed: u32, window_order: Int, turns: Int, max_mappings: Int = 0xffff_ffff) {
+fn run_trial(seed: u32, window_order: Int, turns: Int, max_mappings: Int = highest_limit) {
   var db = MapDb.new(max_mappings)
   spaces = List.filled_by(3, _ => db.add_space())
   model = Model { max_mappings }

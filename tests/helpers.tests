@@ -1,19 +1,24 @@
-import mapdb { Holder, Loan, MapDb, Page, Range, Revocation, Space }
+import mapdb { Frame, Holder, Loan, MapDb, MappingLimit, Page, Range, Revocation, Space }
 
-// Returns a database and four spaces, of which the first owns pages 0 to 255 on frames from 1024.
-pub fn world() -> (MapDb, Space, Space, Space, Space) {
-  var db = MapDb.new()
+pub const highest_limit = 0xffff_ffff
+
+// Returns a database and four spaces, of which the first owns some pages from 0.
+pub fn world(
+  pages: Int = 256,
+  first_frame: Frame = 1024,
+  max_mappings: MappingLimit = highest_limit,
+) -> (MapDb, Space, Space, Space, Space) {
+  var db = MapDb.new(max_mappings)
   (owner, a, b, c) = (db.add_space(), db.add_space(), db.add_space(), db.add_space())
-  db.supply(owner, Range(0, 256), first_frame: 1024)
+  db.supply(owner, Range(0, pages), first_frame)
   (db, owner, a, b, c)
 }
 
-// The same, but the first owns only a few pages from 0, on frames from 100.
-pub fn small_world(pages: Int = 2) -> (MapDb, Space, Space, Space, Space) {
-  var db = MapDb.new()
-  (owner, a, b, c) = (db.add_space(), db.add_space(), db.add_space(), db.add_space())
-  db.supply(owner, Range(0, pages), first_frame: 100)
-  (db, owner, a, b, c)
+pub fn small_world(
+  pages: Int = 2,
+  max_mappings: MappingLimit = highest_limit,
+) -> (MapDb, Space, Space, Space, Space) {
+  world(pages, first_frame: 100, max_mappings)
 }
 
 pub fn loan(lender: Space, from: Page, borrower: Space, to: Page) -> Loan {
