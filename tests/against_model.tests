@@ -4,7 +4,8 @@
 import mapdb { Holder, MapDb, Page, Progress, Range, Refusal, Revocation, Space }
 import random
 import ./helpers { highest_limit, retire }
-import ./model { Kind, Model }
+import ./kinds { Kind }
+import ./model { Model }
 
 // Each space uses a window of pages at each of these places.
 const windows: List<Page> = [0, 1 << 12, (1 << 52) - 256]
@@ -104,12 +105,7 @@ fn expect_same(reasons: [Refusal], request: fn() fails Refusal) {
 fn Trial.start(edit self, key: Int, space: Space, picked: Range, kind: Kind) {
   range = if @rng.below(8) == 0 { Range.all() } else { picked }
   expect_same(@model.start(key, space, range, kind), () => {
-    revocation = match kind {
-      :revoke => @db.start_revoke(space, range)
-      :release => @db.start_release(space, range)
-      :protect => @db.start_protect(space, range)
-    }
-
+    revocation = kind.start(edit @db, space, range)
     @running.push(Running { revocation, key })
   })
 }

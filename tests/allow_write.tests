@@ -1,5 +1,6 @@
 import mapdb { Loan, MapDb, Range }
 import ./helpers { loan, small_world, work_to_finish, world }
+import ./kinds { Kind }
 
 test "one borrower writes again after a save, and the other stays read-only" {
   var (db, owner, a, b, _) = small_world()
@@ -165,12 +166,7 @@ test "a borrower that's protecting its own pages can be given the right, but can
 test "the right can be given during a revocation, which still takes the page" {
   var (db, owner, a, _, _) = small_world()
   db.lend(owner, Range.page(0), a, at: 0, read_only: true)
-  revocation = if each(false, true) {
-    db.start_release(owner, Range.all())
-  } else {
-    db.start_revoke(owner, Range.all())
-  }
-
+  revocation = each(Kind.revoke, Kind.release).start(edit db, owner, Range.all())
   _ = db.step(revocation, 1)
   db.allow_write(owner, a, 0)
   expect db.write(a, 0) == 100
