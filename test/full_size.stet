@@ -2,6 +2,7 @@
 // how long it took. It checks the answers and the units of work. no_hidden_scans.stet checks times.
 import mapdb { MapDb, Range, Revocation }
 import random
+import ./helpers { time_of, verify }
 
 const budget = 256
 
@@ -43,7 +44,7 @@ fn large_ranges() {
 
   timed("first write, in order", pages, () => for page in 0..pages { _ = db.write(c, page) })
   timed("clear writes, a page", pages, () => db.clear_writes(a, all))
-  revoke_in_steps("revoke large ranges", edit db, db.start_revoke(owner, all), derived: 2 * pages)
+  finish_in_steps("revoke large ranges", edit db, db.start_revoke(owner, all), derived: 2 * pages)
   verify(db.has_borrower_written(owner, all))
 
   timed("lend one page and revoke a whole space", million, () => {
@@ -70,7 +71,7 @@ fn widely_shared_page() {
   })
 
   timed("list loans, a loan", million, () => verify(db.loans(owner, 0).size == million))
-  revoke_in_steps("revoke a wide tree", edit db, db.start_revoke(owner, Range.all()), million)
+  finish_in_steps("revoke a wide tree", edit db, db.start_revoke(owner, Range.all()), million)
 }
 
 fn long_chain() {
@@ -94,7 +95,7 @@ fn long_chain() {
   // These are all paused partway down, and have the chain removed from under them.
   paused = List.filled_by(1000, i => db.start_revoke(space, Range.page(1000 * i)))
   for revocation in paused { _ = db.step(revocation, 2000) }
-  revoke_in_steps("revoke a chain", edit db, db.start_revoke(space, Range.page(0)), million)
+  finish_in_steps("revoke a chain", edit db, db.start_revoke(space, Range.page(0)), million)
   for revocation in paused { verify(db.step(revocation, 2000).is_finished) }
   verify(db.mapping_count() == 1 and db.has_borrower_written(space, Range.page(0)))
 }
@@ -165,8 +166,8 @@ fn scattered_pages() {
     }
   })
 
-  revoke_in_steps("protect lone pages", edit db, db.start_protect(owner, Range.all()), count)
-  revoke_in_steps("revoke lone pages", edit db, db.start_revoke(owner, Range.all()), count)
+  finish_in_steps("protect lone pages", edit db, db.start_protect(owner, Range.all()), count)
+  finish_in_steps("revoke lone pages", edit db, db.start_revoke(owner, Range.all()), count)
   db.remove_space(a)
 }
 
@@ -186,7 +187,7 @@ fn protected_ranges() {
   })
 
   db.finish(db.start_release(b, all))
-  revoke_in_steps("protect large ranges", edit db, db.start_protect(owner, all), derived: pages)
+  finish_in_steps("protect large ranges", edit db, db.start_protect(owner, all), derived: pages)
   for page in 0..pages { verify(not db.can_write(a, page)) }
   timed("allow a write, in order", pages, () => {
     for page in 0..pages { db.allow_write(owner, a, page) }
@@ -240,7 +241,7 @@ fn protected_chain() {
   })
 
   verify(db.can_write(space, million + 1) and not db.can_write(space, million + 2))
-  revoke_in_steps("protect a chain", edit db, db.start_protect(space, Range.all()), 2 * million)
+  finish_in_steps("protect a chain", edit db, db.start_protect(space, Range.all()), 2 * million)
   verify(db.can_write(space, 0) and not db.loans(space, 0).any(loan => loan.is_writable))
 }
 
@@ -267,7 +268,7 @@ fn many_protections() {
   for page in 0..million { verify(db.can_write(a, page)) }
 }
 
-fn revoke_in_steps(name: Str, edit db: MapDb, revocation: Revocation, derived: Int) {
+fn finish_in_steps(name: Str, edit db: MapDb, revocation: Revocation, derived: Int) {
   var work = 0, times = List<Duration>()
   loop {
     start = Clock.monotonic()
@@ -284,15 +285,9 @@ fn revoke_in_steps(name: Str, edit db: MapDb, revocation: Revocation, derived: I
 }
 
 fn timed<E>(name: Str, count: Int, work: fn() fails E) fails E {
-  start = Clock.monotonic()
-  work()
-  report(name, (Clock.monotonic() - start).micros(), count)
+  report(name, time_of(work).micros(), count)
 }
 
 fn report(name: Str, micros: Int, count: Int) {
   Console.print("{"{micros * 1000 / count}".pad_start(5)} ns  {name}")
-}
-
-fn verify(is_right: Bool) {
-  if not is_right { panic("the database gave a wrong answer") }
 }
