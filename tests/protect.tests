@@ -176,6 +176,28 @@ test "a borrower can't win back the right to write by protecting its own page" {
   }
 }
 
+test "a revoke and a protection of the same pages each refuse their own calls until they finish" {
+  var (db, owner, a, b, _) = small_world(pages: 4)
+  db.lend(owner, Range(0, 4), a, at: 0)
+  protection = db.start_protect(owner, Range(0, 4))
+  expect db.step(protection, 6) == Progress { work: 6, is_finished: false }
+  revoke = db.start_revoke(owner, Range(0, 2))
+  expect db.step(revoke, 3) == Progress { work: 3, is_finished: false }
+  expect db.lend(owner, Range.page(0), b, at: 0) fails :being_revoked
+  db.lend(owner, Range.page(1), b, at: 1)
+  expect db.write(b, 1) fails :read_only(1)
+  expect db.allow_write(owner, a, 2) fails :being_revoked
+
+  expect work_to_finish(edit db, revoke) == 4
+  db.lend(owner, Range.page(0), b, at: 0)
+  expect db.write(b, 0) fails :read_only(0)
+  expect db.allow_write(owner, b, 0) fails :being_revoked
+
+  expect work_to_finish(edit db, protection) == 2
+  db.allow_write(owner, b, 0)
+  expect db.write(b, 0) == 100 and db.mapping_count() == 7
+}
+
 // A borrower tries to write at every turn, and the pager allows none of those that are refused.
 test "a pager that protects, asks, saves and clears loses no write" {
   var (db, pager, a, _, _) = world()

@@ -1,5 +1,5 @@
 import mapdb { Progress, Range }
-import ./helpers { loan, work_to_finish, world }
+import ./helpers { loan, small_world, work_to_finish, world }
 
 test "a borrower gives a page back, with its own loans and nobody else's" {
   var (db, owner, a, b, c) = world()
@@ -82,4 +82,27 @@ test "a write that comes during a release is lost to its owner, unless that revo
 
   expect not db.has_borrower_written(owner, Range.page(0))
   expect db.has_borrower_written(owner, Range.page(1))
+}
+
+test "a space can't turn a page down, but can release it and use its place" {
+  var (db, owner, a, _, _) = small_world(pages: 4)
+  db.lend(owner, Range.page(0), a, at: 0)
+  db.lend(a, Range.page(0), owner, at: 5)
+  expect db.supply(owner, Range(4, 4), first_frame: 200) fails :occupied(5)
+  db.finish(db.start_release(owner, Range.page(5)))
+  db.supply(owner, Range(4, 4), first_frame: 200)
+  expect db.translate(owner, 5) == 201 and db.translate(a, 0) == 100 and db.mapping_count() == 9
+}
+
+test "a loan to a dead space whose release has finished stops its removal, until another release" {
+  var (db, owner, _, b, _) = small_world(pages: 4)
+  db.lend(owner, Range.page(0), b, at: 0)
+  release = db.start_release(b, Range.all())
+  expect db.lend(owner, Range.page(1), b, at: 7) fails :being_revoked
+  db.finish(release)
+  db.lend(owner, Range.page(1), b, at: 7)
+  expect db.remove_space(b) fails :occupied(7)
+  db.finish(db.start_release(b, Range.all()))
+  db.remove_space(b)
+  expect db.mapping_count() == 4
 }

@@ -1,5 +1,5 @@
 import mapdb { Progress, Range }
-import ./helpers { lend_in_a_chain, loan, work_to_finish, world }
+import ./helpers { lend_in_a_chain, loan, small_world, work_to_finish, world }
 
 test "a revoked range leaves every space that it reached, and its neighbors stay" {
   var (db, owner, a, b, c) = world()
@@ -128,4 +128,26 @@ test "a borrower's paused revocation takes up room until it's finished, though i
   expect db.loans(owner, 0).is_empty() and db.mapping_count() == 256 + 10
   db.finish(paused)
   expect db.mapping_count() == 256
+}
+
+test "a page that a space lent to itself is revoked like any other loan" {
+  var (db, owner, _, _, _) = small_world(pages: 4)
+  db.lend(owner, Range.page(0), owner, at: 4)
+  _ = db.write(owner, 4)
+  expect work_to_finish(edit db, db.start_revoke(owner, Range.all())) == 3
+  expect db.translate(owner, 4) is none and db.translate(owner, 0) == 100
+  expect db.first_written_page(owner, Range.all()) == 0 and db.mapping_count() == 4
+}
+
+test "the room that a paused revocation holds can get someone else's loan refused" {
+  var (db, owner, a, b, c) = small_world(pages: 4, max_mappings: 6)
+  db.lend(owner, Range.page(0), a, at: 0)
+  db.lend(a, Range.page(0), b, at: 0)
+  paused = db.start_revoke(a, Range.page(0))
+  _ = db.step(paused, 1)
+  db.finish(db.start_revoke(owner, Range.page(0)))
+  expect db.mapping_count() == 5
+  expect db.lend(owner, Range(2, 2), c, at: 0) fails :full
+  expect work_to_finish(edit db, paused) == 1 and db.mapping_count() == 4
+  db.lend(owner, Range(2, 2), c, at: 0)
 }

@@ -37,6 +37,18 @@ test "a write is still reported after the borrower has been revoked" {
   expect db.has_borrower_written(owner, Range.page(0))
 }
 
+test "a space's record of writes ends when it loses the page, and its lender's doesn't" {
+  var (db, owner, a, b, _) = small_world(pages: 4)
+  db.lend(owner, Range.page(0), a, at: 0)
+  db.lend(a, Range.page(0), b, at: 0)
+  _ = db.write(b, 0)
+  expect db.first_written_page(a, Range.all()) == 0
+  db.finish(db.start_revoke(owner, Range.page(0)))
+  db.lend(owner, Range.page(0), a, at: 0)
+  expect db.first_written_page(a, Range.all()) is none
+  expect db.first_written_page(owner, Range.all()) == 0
+}
+
 test "the record goes with a page that's handed over" {
   var (db, owner, a, b, c) = world()
   db.lend(owner, Range.page(0), a, at: 0)
