@@ -1,13 +1,17 @@
 // A pager lends a buffer to a file server, and one page of it to a logger too. The file server
 // passes part of the buffer on to a disk driver, and later takes that back.
-import mapdb { MapDb, Range }
+import mapdb { Frame, MapDb, Range }
+import ../examples/answering { answer_write }
+import ../examples/saving { save_written_pages }
+
+const first_frame = 4096
 
 fn main() {
   var db = MapDb.new()
   (pager, files, driver, logger) = (db.add_space(), db.add_space(), db.add_space(), db.add_space())
   names = Map.of_pairs([(pager, "pager"), (files, "files"), (driver, "driver"), (logger, "logger")])
 
-  db.supply(pager, Range(0, 16), first_frame: 4096)
+  db.supply(pager, Range(0, 16), first_frame)
   db.lend(pager, Range(0, 16), files, at: 64)
   db.lend(pager, Range.page(5), logger, at: 0)
   db.lend(files, Range(68, 4), driver, at: 8)
@@ -29,16 +33,20 @@ fn main() {
     Console.print("{names[space]}'s page {page} leads to {frame}")
   }
 
-  // The driver has lost the page, but its write isn't forgotten. This loop ends only because the
-  // writes here stop, so a real pager should save as examples/saving.stet does.
-  var saves = 0
-  while db.first_written_page(pager, Range.all()) is some(page) {
-    // Clearing after the save would erase the report of a write that came during it.
-    db.clear_writes(pager, Range.page(page))
-    Console.print("pager has to save its page {page}")
-    saves += 1
-    if saves == 1 {
-      Console.print("during the save, logger writes to frame {db.write(logger, 0)}")
+  // The driver has lost the page, but its write isn't forgotten.
+  save_written_pages(edit db, pager, Range(0, 16), (edit during, frame) => {
+    save(frame)
+    written = answer_write(edit during, pager, logger, 0, (_, asked) => asked == 4101) catch e {
+      panic("the logger's write was refused: {e}")
     }
-  }
+
+    Console.print("during the save, logger writes to frame {written}")
+  })
+
+  // The logger's write came too late for that save, so it's reported to the next.
+  save_written_pages(edit db, pager, Range(0, 16), (_, frame) => save(frame))
+}
+
+fn save(frame: Frame) {
+  Console.print("pager has to save its page {frame - first_frame}")
 }

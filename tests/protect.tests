@@ -199,7 +199,7 @@ test "a revoke and a protection of the same pages each refuse their own calls un
 }
 
 // A borrower tries to write at every turn, and the pager allows none of those that are refused.
-test "a pager that protects, asks, saves and clears loses no write" {
+test "a pager that protects, asks, clears and saves loses no write" {
   var (db, pager, a, _, _) = world()
   var unsaved = Set<Int>()
   range = Range(0, 4)
@@ -212,13 +212,15 @@ test "a pager that protects, asks, saves and clears loses no write" {
   }
 
   expect unsaved == Set.of([1025, 1026, 1027])
-  while db.first_written_page(pager, range) is some(page) {
+  for page in 1..4 {
+    expect db.first_written_page(pager, range) == page
+    expect db.write(a, page) fails :read_only(page)
+    db.clear_writes(pager, Range.page(page))
     frame = db.translate(pager, page) else panic("a written page is mapped")
     _ = unsaved.swap_remove(frame)
     expect db.write(a, page) fails :read_only(page)
-    db.clear_writes(pager, Range.page(page))
   }
 
-  expect unsaved.is_empty()
+  expect unsaved.is_empty() and db.first_written_page(pager, range) is none
   for page in 0..4 { expect db.translate(a, page) == 1024 + page }
 }
