@@ -92,7 +92,7 @@ pub spec fn Trees.is_below_a_pin(self, mapping: Mapping) -> Bool {
   any lender: Mapping { @is_derived(mapping, lender) and @has_pin(lender) }
 }
 
-pub spec fn Trees.are_clear(self, mappings: Set<Mapping>) -> Bool {
+pub spec fn Trees.none_is_below_a_pin(self, mappings: Set<Mapping>) -> Bool {
   every mapping: Mapping { not (mappings.has(mapping) and @is_below_a_pin(mapping)) }
 }
 
@@ -245,9 +245,9 @@ pub fn Trees.has_pins(self) -> Bool {
 // Says whether a mapping was derived from one that's pinned. Many mappings can share a long line of
 // lenders, so a search stops where it meets one that an earlier search passed and found nothing.
 pub fn Trees.has_pinned_lender(self, mapping: Mapping, edit passed: Set<Mapping>) -> Bool {
-  proved require @is_valid() and @is_live(mapping) and @are_clear(passed)
+  proved require @is_valid() and @is_live(mapping) and @none_is_below_a_pin(passed)
   claim result == @is_below_a_pin(mapping)
-  claim result or @are_clear(passed)
+  claim result or @none_is_below_a_pin(passed)
 
   proof lenders_are_live(self)
   proof lenders_are_ordered(self)
