@@ -243,11 +243,11 @@ pub fn Trees.has_pins(self) -> Bool {
 }
 
 // Says whether a mapping was derived from one that's pinned. Many mappings can share a long line of
-// lenders, so a search stops where it meets one that an earlier search passed and found nothing.
-pub fn Trees.has_pinned_lender(self, mapping: Mapping, edit passed: Set<Mapping>) -> Bool {
-  proved require @is_valid() and @is_live(mapping) and @none_is_below_a_pin(passed)
+// lenders, so a search stops where it meets one that an earlier search visited and found nothing.
+pub fn Trees.has_pinned_lender(self, mapping: Mapping, edit visited: Set<Mapping>) -> Bool {
+  proved require @is_valid() and @is_live(mapping) and @none_is_below_a_pin(visited)
   claim result == @is_below_a_pin(mapping)
-  claim result or @none_is_below_a_pin(passed)
+  claim result or @none_is_below_a_pin(visited)
 
   proof lenders_are_live(self)
   proof lenders_are_ordered(self)
@@ -258,7 +258,7 @@ pub fn Trees.has_pinned_lender(self, mapping: Mapping, edit passed: Set<Mapping>
     invariant @is_live(at) and (at == mapping or @is_derived(mapping, at))
     invariant @is_below_a_pin(mapping) == @is_below_a_pin(at)
     invariant every noted: Mapping {
-      if passed.has(noted) and not (old passed).has(noted) {
+      if visited.has(noted) and not (old visited).has(noted) {
         @is_derived(mapping, noted) and @record(noted).lenders.size >= @record(at).lenders.size
       }
     }
@@ -269,7 +269,7 @@ pub fn Trees.has_pinned_lender(self, mapping: Mapping, edit passed: Set<Mapping>
     if @node(lender).pins > 0 { return true }
     until_note -= 1
     if until_note == 0 {
-      if not passed.add(lender) { return false }
+      if not visited.add(lender) { return false }
       until_note = lenders_per_note
     }
 

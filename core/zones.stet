@@ -11,12 +11,12 @@ import ./ranges { Page, Range }
 pub type Zone =
   // All of the range, which takes in no pages and hands none over.
   | closed
-  // What a revocation or a release has reached, which its space can't lend.
+  // What a revoke or a release has reached, which its space can't lend.
   | unlendable
   // All of a protection's range, from which new loans are read-only.
-  | protecting
+  | being_protected
   // What a protection has left, where its space can't give the right to write.
-  | protected
+  | left_by_protection
 
 // For each zone, the number of the first page after it, or 0 if it has no pages.
 pub type Ends = [Int; 4]

@@ -17,7 +17,7 @@ pub data Underway {
   // The ids of the holdings that it has come down through, from the page that it's working on.
   trail: List<Int> = [],
   // It doesn't go back to the pages below this.
-  next_page: Int = 0,
+  frontier: Int = 0,
 }
 
 pub fn Underway.work_allowed(self) -> Int { 3 * @derived.size + 2 * @released.size }
@@ -67,24 +67,24 @@ pub fn Model.lend(
   // These two reasons are only given when there's no other.
   for page in range.first..range.end() {
     is_reached = @underway.any((_, each) => {
-      each.kind != :protect and each.space == from and each.range.first <= page < each.next_page
+      each.kind != :protect and each.space == from and each.range.first <= page < each.frontier
     })
 
     if is_reached { return [:being_revoked] }
   }
 
-  begun = Set.of(@underway.filter_map((_, revocation) => revocation.trail.first()))
-  if @within(from, range).any(holding => holding.lenders.any(id => begun.has(id))) {
+  current = Set.of(@underway.filter_map((_, revocation) => revocation.trail.first()))
+  if @within(from, range).any(holding => holding.lenders.any(id => current.has(id))) {
     return [:being_revoked]
   }
 
   for i in 0..range.size {
     source = @get(from, range.first + i) else panic("it was checked")
-    is_protected = @underway.any((_, each) => {
+    is_being_protected = @underway.any((_, each) => {
       each.kind == :protect and each.space == from and each.range.has(range.first + i)
     })
 
-    is_writable = source.is_writable and not read_only and not is_protected
+    is_writable = source.is_writable and not read_only and not is_being_protected
     @add(to, at + i, source.frame, source.lenders + [source.id], is_writable)
   }
 
@@ -93,7 +93,7 @@ pub fn Model.lend(
 
 pub fn Model.hand_over(edit self, from: Space, range: Range, to: Space, at: Page) -> List<Refusal> {
   var reasons = @reasons_not_to_pass(from, range) + @reasons_not_to_receive(to, at, range.size)
-  if @is_being_revoked(from, range.first, range.size) { reasons.push(:being_revoked) }
+  if @is_closed(from, range.first, range.size) { reasons.push(:being_revoked) }
   if not reasons.is_empty() { return reasons }
 
   for i in 0..range.size {
@@ -119,14 +119,14 @@ pub fn Model.allow_write(edit self, lender: Space, borrower: Space, page: Page) 
   source = @lender_of(holding) else return [:not_direct_loan(page)]
   if source.space != lender { return [:not_direct_loan(page)] }
   if not @holdings[source].is_writable { return [:read_only(source.page)] }
-  is_passed = @underway.any((_, each) => {
+  is_left = @underway.any((_, each) => {
     each.kind == :protect
       and each.space == lender
-      and each.range.first <= source.page < each.next_page
+      and each.range.first <= source.page < each.frontier
       and not each.trail.has(@holdings[source].id)
   })
 
-  if is_passed { return [:being_revoked] }
+  if is_left { return [:being_revoked] }
   @holdings[Holder { space: borrower, page }].is_writable = true
   []
 }
@@ -160,9 +160,9 @@ pub fn Model.work(edit self, key: Int, units: Int) {
   for _ in 0..units {
     Underway { space, trail, kind, .. } = copy @underway[key]
     at = trail.last() else {
-      page = @pages_left(@underway[key]).min() else panic("there's no work left")
+      page = @pages_with_work(@underway[key]).min() else panic("there's no work left")
       @underway[key].trail.push(@holdings[Holder { space, page }].id)
-      @underway[key].next_page = page + 1
+      @underway[key].frontier = page + 1
       continue
     }
 
@@ -181,12 +181,12 @@ pub fn Model.work(edit self, key: Int, units: Int) {
   }
 }
 
-fn Model.pages_left(self, revocation: Underway) -> List<Page> {
+fn Model.pages_with_work(self, revocation: Underway) -> List<Page> {
   lent = Set.of(@holdings.filter_map((_, holding) => holding.lenders.last()))
   @holdings.filter_map((holder, holding) => {
     is_inside = holder.space == revocation.space and revocation.range.has(holder.page)
     has_work = revocation.kind == :release or lent.has(holding.id)
-    if is_inside and has_work and holder.page >= revocation.next_page { holder.page } else { none }
+    if is_inside and has_work and holder.page >= revocation.frontier { holder.page } else { none }
   })
 }
 
@@ -290,13 +290,13 @@ fn Model.reasons_not_to_receive(self, space: Space, first: Page, size: Int) -> L
   var reasons = List<Refusal>()
   if @removed_spaces.has(space) { reasons.push(:no_such_space) }
   if first % size != 0 { reasons.push(:misaligned(first)) }
-  if @is_being_revoked(space, first, size) { reasons.push(:being_revoked) }
+  if @is_closed(space, first, size) { reasons.push(:being_revoked) }
   taken = @holdings.keys().filter(each => each.space == space and first <= each.page < first + size)
   if taken.map(holder => holder.page).min() is some(page) { reasons.push(:occupied(page)) }
   reasons
 }
 
-fn Model.is_being_revoked(self, space: Space, first: Page, size: Int) -> Bool {
+fn Model.is_closed(self, space: Space, first: Page, size: Int) -> Bool {
   @underway.any((_, each) => {
     each.space == space
       and max(first, each.range.first) < min(first + size, each.range.first + each.range.size)
