@@ -159,7 +159,7 @@ don't trust with `Page.of(n)`, which returns none if it's out of range.
 Each frame has a tree of mappings, linked in pre-order (core/trees.stet). Each space has a radix page
 table, whose bitmaps lead straight to the pages that are lent or written (core/page_tables.stet). A
 revocation removes the trees' leaves, and any number of them can be paused at once (core/sweeps.stet).
-A protection changes one stamp on each page (core/protections.stet), `allow_write` changes one on the
+A protection changes one stamp on each page (core/sweeps.stet), `allow_write` changes one on the
 loan, and a mapping's access is worked out from its own stamp and its lenders' (core/access.stet).
 Each space also has a binary radix tree that finds its revocations by their pages (core/zones.stet).
 What makes each of these valid, and the lemmas that show that it stays so, are in core/proofs/.
