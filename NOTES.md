@@ -39,7 +39,10 @@ A revocation is a revoke, a release or a protection.
 - If a loan's range is only partly inside one that the lender is protecting, just that part is made
   read-only.
 - The right to write can be given on a page that a protection hasn't reached or is still on, and
-  that protection then takes it back. A revoke or a release never stops it being given.
+  that protection then takes it back.
+- A step uses all of its budget unless it finishes. A protection leaves the page that it's on at its
+  next step, whatever borrowers do.
 - A step of a revocation that has finished does nothing, even to loans that were made since.
-- A revocation can't be canceled, and one that's abandoned keeps its range closed until somebody
-  finishes it.
+- A loan that has to visit its pages' lenders takes time in proportion to its pages plus their
+  lenders, however many pages share those. `allow_write` visits none of the page's other loans, and
+  `revocations` looks at no other space's.

@@ -1,9 +1,14 @@
 # mapdb
-A mapping database for simulated address spaces, as in an L4 kernel. It records who passed each page
-to whom, so that an owner can withdraw the page from every address space that it has reached, or
-just take back the right to write it, in steps as short as it likes.
+In a small kernel, services lend memory to one another, and a borrower may lend part of it on. This
+Stet package records who lent each page to whom, among simulated address spaces. An owner can then
+take a page back from everyone who got it, or just make it read-only for them, in steps as short as
+it likes. It can also ask whether any of them wrote to the page.
 
-Add it to a program with `stet add PATH/TO/THIS/FOLDER kernel/mapdb`.
+## A first example
+A pager lends a buffer to a file server, which lends part of it to a driver. The driver writes to it,
+and then the pager takes it back from both. To run this in your own project, add the package with
+`stet add PATH/TO/THIS/FOLDER kernel/mapdb`, save the code as example.stet, and run
+`stet run example.stet`.
 
 ```stet
 import kernel/mapdb { MapDb, Range }
@@ -19,14 +24,81 @@ fn main() {
 
   revocation = db.start_revoke(pager, buffer)
   while not db.step(revocation, budget: 8).is_finished {
-    // Any other calls can go here. New loans of these pages are withdrawn too, or refused.
+    // Any other calls can go here. New loans of these pages are revoked too, or refused.
   }
 
-  Console.print("driver has the page: {db.translate(driver, 9) is not none}")  // false
-  Console.print("a borrower wrote: {db.has_borrower_written(pager, buffer)}")  // true
+  Console.print("driver has the page: {db.translate(driver, 9) is not none}")
+  Console.print("a borrower wrote: {db.has_borrower_written(pager, buffer)}")
 }
 ```
-demo/main.stet is a longer example.
+It prints this:
+```text
+driver has the page: false
+a borrower wrote: true
+```
+There's a longer example in demo/main.stet.
+
+## The words used here
+- A **space** is an address space. Each **page** that it has leads to a **frame** of physical memory.
+- A **range** is a power of two of pages that starts at a multiple of its size. Make one with
+  `Range(first, size)`, `Range.page(n)` or `Range.all()`.
+- A **mapping** is one page in one space. Lending a page makes a new mapping, called a **loan**. It's
+  **derived** from the lender's mapping, and from every mapping that the lender's was derived from.
+- A **revocation** takes something back, and the space that starts it is the **revoker**. The word
+  always covers all three kinds:
+  - A **revoke** removes every mapping that was derived from a range.
+  - A **release** does that too, and also gives up the revoker's own pages in the range.
+  - A **protection** removes nothing, and makes every mapping derived from the range read-only.
+- You carry out a revocation in **steps**, and give each a budget of **units** of work. One unit goes
+  to or from a mapping, removes one, or makes one page's loans read-only.
+- A revocation takes its pages one at a time, lowest first, and skips those that need no work. With
+  its first unit on a page, it has **reached** that page and all the lower ones in its range. It's
+  **on** that page until its last unit there, and it has **left** the others that it has reached.
+
+## The calls
+A call that's refused fails with a `Refusal`, and changes nothing.
+
+| Call | What it does |
+|-|-|
+| `MapDb.new(max_mappings)` | Makes a database. The limit is optional. |
+| `add_space()`, `remove_space(space)` | Adds a space, or removes one that has no pages and no unfinished revocations. |
+| `supply(owner, range, first_frame)` | Makes a space the owner of frames that had none. Its pages are writable. |
+| `lend(lender, range, borrower, at, read_only)` | Shares pages, which the lender keeps. Each gets the lender's access to it, unless you pass `read_only: true`. |
+| `hand_over(giver, range, receiver, at)` | Moves pages. The receiver takes the giver's place, with its access, its lender, its borrowers and its record of their writes. |
+| `start_revoke(space, range)`, `start_release(…)`, `start_protect(…)` | Starts a revocation of that kind. |
+| `step(revocation, budget)`, `finish(revocation)` | Does some of its work, or all the rest. |
+| `revocations(space)` | Lists the space's unfinished revocations, oldest first. |
+| `translate(space, page)` | Returns the page's frame, or none. |
+| `write(space, page)` | Records a write, and returns the frame. It's refused as `read_only` if the page is. |
+| `can_write(space, page)` | Says whether the space has the page and may write it. |
+| `allow_write(lender, borrower, page)` | Makes one direct loan writable. `page` is the borrower's number for it. |
+| `has_borrower_written(space, range)` | Says whether any borrower wrote, even one that has gone. `first_written_page` says where. |
+| `clear_writes(space, range)` | Forgets those writes, for this space alone. |
+| `loans(space, page)` | Lists the loans that were derived from the page, in traversal order, and whether each `is_writable`. |
+| `mapping_count()` | Says how many mappings count toward `max_mappings`. |
+
+A loan or a hand-over needs every page of its range, and an empty, aligned place to put them. The
+other calls' ranges may have gaps.
+
+`allow_write` isn't a write, and needs no room. The borrower's own earlier loans stay read-only until
+it allows each in turn. Its refusals come in this order: `no_such_space`, `not_mapped`,
+`not_direct_loan`, `read_only` and `being_revoked`. `read_only` names the lender's page, so that it
+can ask its own lender, and the two before it name the borrower's.
+
+To get rid of a space that has died, start to release `Range.all()`, step each of its `revocations`
+until it has finished, and call `remove_space`.
+
+## While a revocation is underway
+Any call can come between its steps, and borrowers can use each page until they lose it. These calls
+are refused as `being_revoked`:
+- No page can come into the revocation's range, or be handed out of it.
+- Nobody can lend a mapping that was derived from the page that it's on.
+- In a revoke or a release, the revoker can't lend a page that has been reached.
+- In a protection, the revoker can't allow a write to a loan of a page that has been left.
+
+One page that can't be lent refuses the whole loan, but any other reason to refuse it comes first.
+The revocation also deals with each new loan of its pages before it finishes. In a protection, the
+revoker's own new loans from the range are read-only at once.
 
 ## Saving pages that stay lent
 Protect them, and then clear and save each written page, lowest first. The borrowers can go on
@@ -65,13 +137,8 @@ fn aligned_part(range: Range, from: Int) -> Range {
   Range(from, 1 << from.trailing_zeros()) catch _ { panic("its size divides its first page") }
 }
 ```
-Only borrowers' writes are reported. A space's own write isn't reported to itself, nor to whoever it
-hands the page to. So **treat a page that you're handed as unsaved,** even if it looks clean, and
-likewise one that you write yourself.
-
 After a save the borrowers stay read-only. When one of them is refused a write, this gives it the
-right and tries again, but only if you say that it's meant to write that frame. Any other write
-stays refused as `read_only`. The page's other loans stay as they were.
+right and tries again, but only if you say that it's meant to write that frame.
 
 ```stet
 import kernel/mapdb { Frame, MapDb, Page, Refusal, Space }
@@ -94,208 +161,98 @@ pub fn answer_write(
 ```
 If that fails with `being_revoked`, nothing was written. Try again once the protection has finished.
 
-## The calls
-Pages and frames go by their numbers, from 0 to 2^52 - 1. `Range(first, size)` is a power of two of
-pages that starts at a multiple of its size, and there are also `Range.page(n)` and `Range.all()`.
-A page or a frame outside those numbers panics, as does a budget below 1. So check a number that you
-don't trust with `Page.of(n)`, which returns none if it's out of range.
+## Limits
+**Pages and writes**
+- A page that a space lent to itself from a range, even by way of others, is revoked like any other
+  loan. So a revoke can take a page from the revoker, and a protection can make one read-only.
+- A space can't turn a page down, so you have to get its consent first. A loan to a dead space, after
+  its release has finished, gets `remove_space` refused.
+- Only borrowers' writes are reported. A space's own write isn't reported to itself, nor to whoever
+  it hands the page to. So **treat a page that you're handed as unsaved,** even if it looks clean, and
+  likewise one that you write yourself.
+- A space's record of writes ends when it loses the page, even by its own release. So to retire
+  pages, revoke them, ask about writes, and then release them.
 
-| Call | What it does |
-|-|-|
-| `MapDb.new(max_mappings)` | Makes a database. The limit is optional, and is at most 2^32 - 1. |
-| `add_space()`, `remove_space(space)` | Adds an address space, or removes an empty one. |
-| `supply(owner, range, first_frame)` | Makes a space the owner of frames that had none. Its pages are writable. |
-| `lend(lender, range, borrower, at, read_only)` | Shares pages, which the lender keeps. Each gets the lender's access to it, unless you pass `read_only: true`. |
-| `hand_over(giver, range, receiver, at)` | Moves pages. The receiver takes the giver's place, with its access, its lender, its borrowers and its record of their writes. |
-| `start_revoke(space, range)` | Starts to withdraw all that was derived from the range. The space keeps its own pages. |
-| `start_release(space, range)` | The same, and the space gives up its own pages too. |
-| `start_protect(space, range)` | Starts a third kind of revocation, which makes all that was derived from the range read-only. It removes nothing, and keeps every record of writes. |
-| `step(revocation, budget)`, `finish(revocation)` | Does some of that work, or all the rest. |
-| `revocations(space)` | Lists the space's unfinished revocations, releases and protections, oldest first. |
-| `translate(space, page)` | Returns the page's frame, or none. |
-| `write(space, page)` | Records a write, and returns the frame. On a read-only page it fails with `read_only(page)`, and records nothing. |
-| `allow_write(lender, borrower, page)` | Makes one direct loan writable. `page` is the borrower's number for it. It isn't a write, and needs no room. |
-| `can_write(space, page)` | Says whether the space has the page and may write it. It records nothing. |
-| `has_borrower_written(space, range)` | Says whether any borrower wrote, even one that has gone. `first_written_page` says where. |
-| `clear_writes(space, range)` | Forgets those writes, for this space alone. |
-| `loans(space, page)` | Lists who passed the page to whom, in traversal order, and whether each loan `is_writable`. |
-| `mapping_count()` | Counts the mappings: one for each page in each space, and any removed ones that a paused revocation is still on. |
-
-- A loan or a hand-over needs every page of its range, and an empty, aligned place to put them.
-  Otherwise it fails with a `Refusal`. The other calls' ranges may have gaps.
-- Step each revocation until it has finished. Until then its range takes in no pages and hands none
-  over, and borrowers can still use the pages that they haven't lost.
-- A revocation works on one page at a time, lowest first. From its first unit on a page until it has
-  done with it, a loan from any mapping that was derived from that page is refused with
-  `being_revoked`. Borrowers can still translate, write, hand over, revoke, release and protect.
-- From its first unit on a page until it has finished, the revoker's own loan of that page, or of any
-  lower page in the range, is refused with `being_revoked` too. A protection doesn't refuse those.
-  In both cases one such page refuses the whole loan, and any other reason to refuse it comes first.
-- Anyone can lend the higher pages, and those loans are withdrawn too. So a borrower can still add to
-  the work of each later page, as far as `max_mappings` allows. Each page can then take up to three
-  times `max_mappings` units. Set that limit if you don't trust your borrowers.
-- A protection takes its range's lent pages lowest first, and borrowers can write each one until it
-  has done with that page. Their loans of the other pages end up read-only too, and add nothing to
-  its work. Until it has finished, the space's new loans from the range are read-only at once. The
-  space keeps its own access, except to a page that's itself derived from the range.
-- `allow_write` changes just one mapping, and nothing if that's writable already. The borrower's
-  earlier loans stay read-only until it allows each in turn. Whoever was handed the lender's page
-  counts as the lender. Its refusals come in this order:
-  1. `no_such_space`, for either space.
-  2. `not_mapped`, with the borrower's page.
-  3. `not_direct_loan`, with the borrower's page.
-  4. `read_only`, with the lender's page, so that it can ask its own lender.
-  5. `being_revoked`, if the lender has an unfinished protection that has passed the page. The
-     borrower could otherwise still write when that finished.
-- To get rid of a space that has died, start to release `Range.all()`, step each of its `revocations`
-  until it has finished, and call `remove_space`. That also frees the room that they held.
-- To save a page, call `clear_writes` first and then save it, so that a write during the save is
-  reported.
-- A space's record of writes ends when it loses the page, and a release doesn't report them. So to
-  retire pages, revoke them, ask about writes, and then release them.
+**Names**
 - A database is a plain value, with no lock. Use a `Space` or a `Revocation` only with its own.
+- If you put back an earlier copy of the database, the names made since that copy can be given out
+  again. Throw those names away, or they may come to mean other spaces and revocations.
 
-## How it works, and what it costs
-Each frame has a tree of mappings, linked in pre-order (core/trees.stet). Each space has a radix page
-table, whose bitmaps lead straight to the pages that are lent or written (core/page_tables.stet). A
-revocation removes the trees' leaves, and any number of them can be paused at once (core/sweeps.stet).
-A protection changes one stamp on each page (core/sweeps.stet), `allow_write` changes one on the
-loan, and a mapping's access is worked out from its own stamp and its lenders' (core/access.stet).
-Each space also has a binary radix tree that finds its revocations by their pages (core/zones.stet).
-What makes each of these valid, and the lemmas that show that it stays so, are in core/proofs/.
+**Room**
+- `max_mappings` is at most 2^32 - 1, and there can be about 2^26 page tables. A call needs room for
+  the most tables that it could use, so one `supply` of 2^30 pages is always refused as `full`.
+- A mapping that's removed from under a paused revocation still counts until that revocation moves
+  on, and can get anyone's loan refused as `full`. A revocation can't be canceled, so step each one
+  until it has finished.
+- `max_mappings` doesn't limit spaces or revocations, which take memory too. Freed memory is reused,
+  but isn't returned until the database is dropped. Nothing here covers running out of memory.
 
-A revocation takes at most three units of work for each derived mapping, however large its range and
-however many other loans there are. A release takes two more for each of the space's own pages. Once
-it has begun on a page, only the mappings that were derived by then count. A unit removes at most
-one mapping, and makes a few walks of at most nine table levels. A protection takes two units for
-each page that's lent, however many mappings were derived from it.
+**Time**
+- Only a step is kept short. The next section says how long the other calls can take.
+- By lending, a borrower can add work to each page that a revoke or a release hasn't reached, up to
+  three times `max_mappings` units a page. Set that limit if you don't trust your borrowers.
+- The first protection's steps can be slower than later ones, since they're the first to touch new
+  memory. On 2^24 lent pages, the worst step of 8 units took 2 ms, against 0.2 ms.
 
-The other calls aren't done in steps. Supplying or passing on pages takes time for each page. A write
-may visit each lender of its page. So may a loan, but only while some revocation is paused on a page.
-Its time is then in proportion to its pages plus their lenders, however many pages share those.
-`revocations` sorts that space's own, and looks at no others.
+**Panics**
+- The program panics on a page or a frame outside 0 to 2^52 - 1, a budget below 1, or a `max_mappings`
+  that's out of range. Check a number that you don't trust with `Page.of(n)`.
+- It also panics if 2^32 revocations are paused on one mapping, or if a count of revocations, or of
+  pages protected, allowed or cleared, overflows, which takes at least 2^63 of them.
 
-Supplying, lending, handing over and allowing a write don't look through a space's revocations. Each
-check follows one path down their tree, which has about 16 levels for 65,536 revocations and never
-more than 116. Starting a revocation, and each step of one, updates one such path.
+## What it costs
+A revoke takes at most three units for each derived mapping, however large its range, and a release
+takes two more for each of the revoker's own pages. A protection takes two for each page that's lent,
+however many loans it has.
 
-A database has no stamps until its first read-only loan or protection. That one call allocates them
-for all its mappings, and each mapping then takes 8 more bytes. From then on, `can_write` and
-`loans` may visit the page's lenders too. A loan also follows one path for each different part of
-its range that the lender is protecting. `allow_write` may visit the page's lenders, but none of its
-loans.
+Supplying, lending and handing over take time for each page. A write may visit each lender of its
+page, and so may a loan while any revocation is on a page. A database's first read-only loan or
+protection adds 8 bytes to every mapping, and from then on `can_write`, `allow_write` and `loans` may
+visit a page's lenders too. Revocations of other pages cost a call very little.
 
 A loan takes about 29 bytes a page in a large range, and up to 700 for a lone page. An unfinished
-revocation takes about 240. Freed memory is reused, but isn't returned until the database is
-dropped. These times are from one core of a small server, with 4 million pages in each space, or
-131,072 lone ones. To repeat them, run what `stet build test/full_size.stet` makes.
+revocation takes about 240. On one core of a small server, a page of a large range takes 16 ns to
+lend, 46 ns to revoke and 71 ns to protect. Revoking a lone page takes 1,100 ns. To time every call,
+run what `stet build test/full_size.stet` makes.
 
-| For each page or mapping | Time |
-|-|-:|
-| Supply or lend | 16 ns |
-| Lend read-only | 24 ns |
-| Hand over | 6 ns |
-| Revoke | 46 ns |
-| Protect a page, with all its loans | 71 ns |
-| Allow a write | 50 ns |
-| Revoke lone pages, scattered at random | 1,100 ns |
-| Translate at random, which misses the cache | 350 ns |
+## What's proved
+These hold for any database, with any revocations paused in it. The exact claims are in mapdb.stet
+and theorems.stet, and proved.stet tells the main ones as stories of real calls.
 
-## What's proved, and what's tested
-**Proved,** for any database, with any revocations paused in it. The claims are on the calls in
-mapdb.stet, in words that vocabulary.stet defines. proved.stet tells the main ones again as
-stories, which look only at what the calls return.
-
-Lending:
 - A frame has at most one owner, and every borrower's lenders still have the page.
-- `supply`, `lend` and `hand_over` map just what they're asked to, and `translate` gives the right
-  frame.
-- `Range(first, size)` accepts exactly the aligned ranges, and two ranges overlap exactly when they
-  share a page.
-
-Revoking, releasing and protecting, which are the three kinds of revocation:
-- When revoking or releasing finishes, nothing derived from the range remains, even a loan that was
-  made while it was underway. A release takes the space's own pages too.
-- Neither takes anything else, and nothing else removes a mapping.
-- When a protection finishes, all that's derived from its range is read-only, even a loan that was
-  made or allowed to write while it was underway. It changes nothing else about any mapping.
-- Only a revocation's own steps can end it, and its range never changes. `revocations` lists exactly
-  the space's unfinished ones, once each and oldest first.
-- While a revocation is on a page, nobody can lend that page or what was derived from it, except
-  that a protection lets the revoker lend its own. It stays there until all the page's loans have
-  gone, or in a protection are read-only. A protection leaves at its next step, whatever borrowers do.
-- A revocation takes its pages lowest first, and never returns to one, whatever calls come between
-  its steps. Until it finishes, the pages that it has left or skipped have no loans, or in a
-  protection no writable ones.
-- A revocation never stops a loan by someone who didn't get the pages through its range, unless the
-  loan is into that range or there's no room. The one exception is the revoker's own loan from a
-  range that it's revoking or releasing.
-
-Writing:
+- `supply`, `lend` and `hand_over` map just what they're asked to, with the access described above.
+- `Range`, `translate`, `can_write`, `has_borrower_written`, `first_written_page` and `revocations`
+  give the right answers.
+- When a revocation finishes, all that was derived from its range has gone, or after a protection is
+  read-only, even a loan that was made while it was underway. A release takes the range's own pages
+  too. A revocation changes no other mapping, and nothing else removes one or makes one read-only.
+- A revocation takes its pages lowest first, never returns to one, and ends only by its own steps.
+- It refuses only the four kinds of call that are listed above, so unrelated loans can go on.
 - A write is reported to each of the page's lenders and to nobody else. Each keeps that record until
   it clears it or loses the page, even after the writer has gone.
-- A supplied page is writable. A new loan is writable exactly when the lender's page is, the loan
-  didn't ask to be read-only, and the lender has no protection of that page underway.
 - Nobody can write a page unless each of its lenders can, even between steps. Only `allow_write`
-  makes a read-only mapping writable, and only a protection makes a writable one read-only.
-- `allow_write` makes that one mapping writable, and changes nothing else for anyone.
-- `can_write`, `has_borrower_written` and `first_written_page` give the right answers.
-
-Refusals:
-- A call that's refused changes nothing.
-- `allow_write` succeeds exactly when the page is a direct loan from that lender, the lender can
-  write it, and no unfinished protection of the lender's has passed it.
-- Any other call is refused exactly when one of these applies to it:
-  - A space or a page is missing, or a page to be written is read-only.
-  - A place is misaligned or in use, or a frame already has an owner.
-  - Pages would enter or be handed out of a range that's being revoked.
-  - A page to be lent came through one that a revocation is on.
-  - A page to be lent has been reached by the lender's own unfinished revocation or release.
-  - A space to be removed has pages or unfinished revocations.
-  - There's no room for the mappings, or for the most page tables that the call could need. So one
-    `supply` of 2^30 pages is always refused.
-- `mapping_count()` never passes the `max_mappings` that the database was made with. That doesn't
-  limit spaces or revocations, which take memory too.
-
-Work:
-- Each single call ends, and no index or arithmetic fails, but for the limits below.
-- With no other calls between the steps, revoking or releasing finishes, and takes at most three
+  makes a read-only mapping writable, and it changes nothing else.
+- A call is refused exactly when it names a missing space or page, or breaks a rule or a limit above.
+  It then changes nothing. `mapping_count()` never exceeds `max_mappings`.
+- With no other calls between the steps, a revoke or a release finishes, and takes at most three
   units for each mapping that it removes.
-- A step reports no more work than its budget, and uses all of it unless it finishes. It lowers
-  `mapping_count()` by no more than that work, and never allocates memory.
-- For each unit of work, a step reads at most 16 nodes of the trees and 112 bitmaps of the page
-  tables, and it reads 10 more bitmaps to see that it has finished. That counts only the reads that
-  go through `Trees.node` and `Table.marked`, and not its update of the space's tree of
-  revocations, so a step's time is only tested.
+- A step keeps within its budget, and never allocates memory. Each unit reads at most 16 mappings
+  through `Trees.node`, and a bounded number of the page tables' bitmaps through `Table.marked`.
+- Each call ends, and no index or arithmetic fails, except as "Limits" says. `stet add` warns of loops
+  that may not end, because it doesn't read these proofs. `stet prove deps` checks them.
 
-**Only tested,** with examples and against a plain model (tests/model.tests), under random calls with
-several revocations underway:
-- That a revocation finishes, and its total work, when other calls come between its steps.
-  tests/hostile_borrower.tests holds it to its limit for a page that it has begun, whatever a
-  borrower does. tests/lend_during_revocation.tests has it finish whatever anyone lends.
-- That a release takes just two units for each of the space's own pages.
-- That a protection takes two units for each page that's lent, and none for the others.
-- That a revocation has reached a page, and is on it, from its first unit of work there, and at which
-  unit it leaves.
-- That a space's name is enough to empty it in short steps, remove it and get its room back.
-- What `loans` lists, in what order, and which it calls writable.
-- Which `Refusal` a call fails with, and which page or frame it names.
-- That `mapping_count()` and the count of page tables are right. The proved rules about room go by
-  those counts.
-- That freed nodes and tables are all used again.
-- That a removed space or a finished revocation is never mistaken for a later one.
+## What's only tested
+`stet test --scripts` checks these with examples, random calls against a plain model, and timings.
 
-The pager's two examples are only tested too. They're in examples/, and tests/readme_pager.tests
-checks that they're printed here as they are, and runs them under random hand-overs and writes.
-
-That unrelated loans, spaces and revocations don't slow a call down is tested by timing each call but
-`add_space` and `remove_space` (test/no_hidden_scans.stet). That test looks for scans, so it lets a
-call be up to 16 times slower in a crowded database. test/many_revocations.stet times calls beside
-65,536 of the space's own revocations. A loan's search of its lenders is run on chains of a million
-(test/full_size.stet).
-
-**Checked at run time.** The program panics on a page, frame, budget or `max_mappings` that's out of
-range. It also panics if 2^32 revocations are paused on one mapping, or if a count of revocations, or
-of pages protected, allowed or cleared, overflows, which takes at least 2^63 of them. Nothing here
-covers running out of memory. `stet add` also lists loops that may not end, because it doesn't read
-the proofs that they do. `stet prove deps` checks those.
+- A revocation finishes within its limit on work when other calls come between its steps.
+- A release takes just two units for each of its own pages, and a protection two for each lent page.
+  Each kind reaches and leaves a page at the right unit.
+- A space's name is enough to empty it in short steps, remove it and get its room back.
+- `loans` gives the right answer, and a refused call fails with the right `Refusal`.
+- `mapping_count()` and the count of page tables are right, and freed memory is used again. The
+  proved rules about room go by those counts.
+- A removed space or a finished revocation is never mistaken for a later one.
+- The three examples above, which are in examples/, work as they're printed.
+- Unrelated loans, spaces and revocations don't slow down a step or any other call. That test looks
+  for scans, so it lets a call be 16 times slower in a crowded database. It leaves out
+  `add_space` and `remove_space`.
