@@ -7,16 +7,17 @@ None.
 A revocation is a revoke, a release or a protection.
 1. When my revocation finishes, nobody has those pages through me, or after a protection can write
    them through me, even by a loan that was made while it was underway.
-2. A revocation touches only what was derived from its range, and in a release the range's own pages.
-   A page that I lent to myself from the range was derived from it, like any other loan. Nothing
-   changes for someone who got the same frame some other way, and a protection takes no page away.
+2. A revocation touches only what was derived from its range, and in a release the range's own
+   pages. A page that I lent to myself from the range was derived from it, like any other loan.
+   Nothing changes for someone who got the same frame some other way, and a protection takes no page
+   away.
 3. If any borrower wrote to my page, I am told, however far the page had travelled, however that
    borrower got the right to write and even after it has gone, until I clear that or lose the page.
    If none did, I am not.
 4. No step of a revocation does more work than I allowed, and all of them together do work in
    proportion to the mappings that were derived. Once it has reached a page, nothing that a borrower
-   does can prolong its work there. That takes at most three units for each mapping then derived from
-   the page, and two more in a release. In a protection it takes at most four for each.
+   does can prolong its work there. That takes at most three units for each mapping then derived
+   from the page, and two more in a release. In a protection it takes at most four for each.
 5. If I keep stepping my revocation, it finishes, whatever anyone lends. It never returns to a page
    that it has left.
 6. My revocation never stops a loan by someone else who didn't get that page through me, unless the
@@ -26,8 +27,8 @@ A revocation is a revoke, a release or a protection.
 9. Only giving the right to write makes a read-only mapping writable. That changes the one mapping's
    access, and nothing else for anyone.
 10. A call that is refused changes nothing.
-11. Given only a space's name, I can always empty it in short steps, remove it, and free the room that
-    its own revocations held.
+11. Given only a space's name, I can always empty it in short steps, remove it, and free the room
+    that its own revocations held.
 12. Supplying, lending, handing over and allowing a write don't take time for each revocation that's
     underway on other pages.
 13. README.md's pager gives nobody the right to write a frame that they weren't meant to, and each

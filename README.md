@@ -5,9 +5,9 @@ take a page back from everyone who got it, or just make it read-only for them, i
 it likes. It can also ask whether any of them wrote to the page.
 
 ## A first example
-A pager lends a buffer to a file server, which lends part of it to a driver. The driver writes to it,
-and then the pager takes it back from both. To run this in your own project, add the package with
-`stet add PATH/TO/THIS/FOLDER kernel/mapdb`, save the code as example.stet, and run
+A pager lends a buffer to a file server, which lends part of it to a driver. The driver writes to
+it, and then the pager takes it back from both. To run this in your own project, add the package
+with `stet add PATH/TO/THIS/FOLDER kernel/mapdb`, save the code as example.stet, and run
 `stet run example.stet`.
 
 ```stet
@@ -39,18 +39,20 @@ a borrower wrote: true
 There's a longer example in demo/main.stet.
 
 ## The words used here
-- A **space** is an address space. Each **page** that it has leads to a **frame** of physical memory.
+- A **space** is an address space. Each **page** that it has leads to a **frame** of physical
+  memory.
 - A **range** is a power of two of pages that starts at a multiple of its size. Make one with
   `Range(first, size)`, `Range.page(n)` or `Range.all()`.
-- A **mapping** is one page in one space. Lending a page makes a new mapping, called a **loan**. It's
-  **derived** from the lender's mapping, and from every mapping that the lender's was derived from.
+- A **mapping** is one page in one space. Lending a page makes a new mapping, called a **loan**.
+  It's **derived** from the lender's mapping, and from every mapping that the lender's was derived
+  from.
 - A **revocation** takes something back, and the space that starts it is the **revoker**. The word
   always covers all three kinds:
   - A **revoke** removes every mapping that was derived from a range.
   - A **release** does that too, and also gives up the revoker's own pages in the range.
   - A **protection** removes nothing, and makes every mapping derived from the range read-only.
-- You carry out a revocation in **steps**, and give each a budget of **units** of work. One unit goes
-  to or from a mapping, removes one, or makes one page's loans read-only.
+- You carry out a revocation in **steps**, and give each a budget of **units** of work. One unit
+  goes to or from a mapping, removes one, or makes one page's loans read-only.
 - A revocation takes its pages one at a time, lowest first, and skips those that need no work. With
   its first unit on a page, it has **reached** that page and all the lower ones in its range. It's
   **on** that page until its last unit there, and it has **left** the others that it has reached.
@@ -80,8 +82,8 @@ A call that's refused fails with a `Refusal`, and changes nothing.
 A loan or a hand-over needs every page of its range, and an empty, aligned place to put them. The
 other calls' ranges may have gaps.
 
-`allow_write` isn't a write, and needs no room. The borrower's own earlier loans stay read-only until
-it allows each in turn. Its refusals come in this order: `no_such_space`, `not_mapped`,
+`allow_write` isn't a write, and needs no room. The borrower's own earlier loans stay read-only
+until it allows each in turn. Its refusals come in this order: `no_such_space`, `not_mapped`,
 `not_direct_loan`, `read_only` and `being_revoked`. `read_only` names the lender's page, so that it
 can ask its own lender, and the two before it name the borrower's.
 
@@ -165,11 +167,11 @@ If that fails with `being_revoked`, nothing was written. Try again once the prot
 **Pages and writes**
 - A page that a space lent to itself from a range, even by way of others, is revoked like any other
   loan. So a revoke can take a page from the revoker, and a protection can make one read-only.
-- A space can't turn a page down, so you have to get its consent first. A loan to a dead space, after
-  its release has finished, gets `remove_space` refused.
+- A space can't turn a page down, so you have to get its consent first. A loan to a dead space,
+  after its release has finished, gets `remove_space` refused.
 - Only borrowers' writes are reported. A space's own write isn't reported to itself, nor to whoever
-  it hands the page to. So **treat a page that you're handed as unsaved,** even if it looks clean, and
-  likewise one that you write yourself.
+  it hands the page to. So **treat a page that you're handed as unsaved,** even if it looks clean,
+  and likewise one that you write yourself.
 - A space's record of writes ends when it loses the page, even by its own release. So to retire
   pages, revoke them, ask about writes, and then release them.
 
@@ -195,20 +197,20 @@ If that fails with `being_revoked`, nothing was written. Try again once the prot
   memory. On 2^24 lent pages, the worst step of 8 units took 2 ms, against 0.2 ms.
 
 **Panics**
-- The program panics on a page or a frame outside 0 to 2^52 - 1, a budget below 1, or a `max_mappings`
-  that's out of range. Check a number that you don't trust with `Page.of(n)`.
+- The program panics on a page or a frame outside 0 to 2^52 - 1, a budget below 1, or a
+  `max_mappings` that's out of range. Check a number that you don't trust with `Page.of(n)`.
 - It also panics if 2^32 revocations are paused on one mapping, or if a count of revocations, or of
   pages protected, allowed or cleared, overflows, which takes at least 2^63 of them.
 
 ## What it costs
 A revoke takes at most three units for each derived mapping, however large its range, and a release
-takes two more for each of the revoker's own pages. A protection takes two for each page that's lent,
-however many loans it has.
+takes two more for each of the revoker's own pages. A protection takes two for each page that's
+lent, however many loans it has.
 
 Supplying, lending and handing over take time for each page. A write may visit each lender of its
 page, and so may a loan while any revocation is on a page. A database's first read-only loan or
-protection adds 8 bytes to every mapping, and from then on `can_write`, `allow_write` and `loans` may
-visit a page's lenders too. Revocations of other pages cost a call very little.
+protection adds 8 bytes to every mapping, and from then on `can_write`, `allow_write` and `loans`
+may visit a page's lenders too. Revocations of other pages cost a call very little.
 
 A loan takes about 29 bytes a page in a large range, and up to 700 for a lone page. An unfinished
 revocation takes about 240. On one core of a small server, a page of a large range takes 16 ns to
@@ -221,25 +223,26 @@ and theorems.stet, and proved.stet tells the main ones as stories of real calls.
 
 - A frame has at most one owner, and every borrower's lenders still have the page.
 - `supply`, `lend` and `hand_over` map just what they're asked to, with the access described above.
-- `Range`, `translate`, `can_write`, `has_borrower_written`, `first_written_page` and `revocations`
-  give the right answers.
+- `Range(first, size)` accepts exactly the aligned ranges. `translate`, `can_write`,
+  `has_borrower_written`, `first_written_page` and `revocations` give the right answers.
 - When a revocation finishes, all that was derived from its range has gone, or after a protection is
   read-only, even a loan that was made while it was underway. A release takes the range's own pages
   too. A revocation changes no other mapping, and nothing else removes one or makes one read-only.
 - A revocation takes its pages lowest first, never returns to one, and ends only by its own steps.
-- It refuses only the four kinds of call that are listed above, so unrelated loans can go on.
+- It refuses only the four kinds of call that are listed above, so unrelated loans can go on if
+  there's room for them.
 - A write is reported to each of the page's lenders and to nobody else. Each keeps that record until
   it clears it or loses the page, even after the writer has gone.
 - Nobody can write a page unless each of its lenders can, even between steps. Only `allow_write`
   makes a read-only mapping writable, and it changes nothing else.
-- A call is refused exactly when it names a missing space or page, or breaks a rule or a limit above.
-  It then changes nothing. `mapping_count()` never exceeds `max_mappings`.
+- A call is refused exactly when it needs a space or a page that's missing, or breaks a rule or a
+  limit above. It then changes nothing. `mapping_count()` never exceeds `max_mappings`.
 - With no other calls between the steps, a revoke or a release finishes, and takes at most three
   units for each mapping that it removes.
 - A step keeps within its budget, and never allocates memory. Each unit reads at most 16 mappings
   through `Trees.node`, and a bounded number of the page tables' bitmaps through `Table.marked`.
-- Each call ends, and no index or arithmetic fails, except as "Limits" says. `stet add` warns of loops
-  that may not end, because it doesn't read these proofs. `stet prove deps` checks them.
+- Each call ends, and no index or arithmetic fails, except as "Limits" says. `stet add` warns of
+  loops that may not end, because it doesn't read these proofs. `stet prove deps` checks them.
 
 ## What's only tested
 `stet test --scripts` checks these with examples, random calls against a plain model, and timings.
