@@ -229,7 +229,7 @@ and theorems.stet, and proved.stet tells the main ones as stories of real calls.
   read-only, even a loan that was made while it was underway. A release takes the range's own pages
   too. A revocation changes no other mapping, and nothing else removes one or makes one read-only.
 - A revocation takes its pages lowest first, never returns to one, and ends only by its own steps.
-- It refuses only the four kinds of call that are listed above, so unrelated loans can go on if
+- A revocation refuses only the four kinds of call listed above, so unrelated loans can go on if
   there's room for them.
 - A write is reported to each of the page's lenders and to nobody else. Each keeps that record until
   it clears it or loses the page, even after the writer has gone.

@@ -97,11 +97,11 @@ fn World.new(others: Int) -> World {
   World { db, owner, lender, borrower, revoker }
 }
 
-// Each kind of revocation is left both unbegun and paused on its second page, within 16 new pages.
+// Starts two of each kind within 16 new pages, and steps just one of the two, onto its second page.
 fn start_each_kind(edit db: MapDb, space: Space, first: Page, borrower: Space) {
   db.supply(space, Range(first, 16), first_frame: first)
   db.lend(space, Range(first, 16), borrower, at: first)
-  for is_begun in [false, true] {
+  for is_stepped in [false, true] {
     started = [
       (db.start_protect(space, Range(first, 8)), 3),
       (db.start_revoke(space, Range(first + 8, 4)), 4),
@@ -109,7 +109,7 @@ fn start_each_kind(edit db: MapDb, space: Space, first: Page, borrower: Space) {
     ]
 
     for (revocation, budget) in started {
-      if is_begun { verify(not db.step(revocation, budget).is_finished) }
+      if is_stepped { verify(not db.step(revocation, budget).is_finished) }
     }
   }
 }
